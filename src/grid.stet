@@ -1,0 +1,81 @@
+// Divides a picture into square tiles, which are numbered row by row from the top left.
+
+// The longest side of a picture or a tile, in pixels. A square of this size would need some 90 TB,
+// so memory is the real limit.
+pub const max_side = 1 << 20
+
+pub type Side = Int where 1 <= it <= max_side
+pub type Coordinate = Int where 0 <= it <= max_side
+
+// A rectangle of pixels, from `left` and `top` up to but not including `right` and `bottom`.
+pub data Area { left: Coordinate, top: Coordinate, right: Coordinate, bottom: Coordinate }
+  where left < right and top < bottom
+
+pub fn Area.width(self) -> Side { @right - @left }
+pub fn Area.height(self) -> Side { @bottom - @top }
+pub fn Area.has(self, x: Int, y: Int) -> Bool { @left <= x < @right and @top <= y < @bottom }
+
+// Whether the areas would overlap if one grew by `margin` pixels on every side.
+pub spec fn Area.is_near(self, other: Area, margin: Int) -> Bool {
+  @left - margin < other.right
+    and other.left < @right + margin
+    and @top - margin < other.bottom
+    and other.top < @bottom + margin
+}
+
+pub data Grid { width: Side, height: Side, tile_size: Side }
+
+fn Grid.columns(self) -> Side { (@width - 1) / @tile_size + 1 }
+fn Grid.rows(self) -> Side { (@height - 1) / @tile_size + 1 }
+pub fn Grid.tile_count(self) -> Size { @columns() * @rows() }
+
+// The pixels of a tile. Those in the last row and column are cut off at the picture's edge.
+pub fn Grid.area(self, tile: Size) -> Area {
+  require tile < @tile_count()
+
+  claim result.right <= @width and result.bottom <= @height
+
+  left = tile % @columns() * @tile_size
+  top = tile / @columns() * @tile_size
+  Area { left, top, right: min(left + @tile_size, @width), bottom: min(top + @tile_size, @height) }
+}
+
+pub fn Grid.tile_at(self, x: Coordinate, y: Coordinate) -> Size {
+  require x < @width, y < @height
+
+  claim result < @tile_count() and @area(result).has(x, y)
+
+  y / @tile_size * @columns() + x / @tile_size
+}
+
+// The tiles that have a pixel in `area`, or within `margin` pixels of it.
+pub fn Grid.tiles_near(self, area: Area, margin: Coordinate) -> List<Size> {
+  claim every tile in result { tile < @tile_count() }
+  claim every tile in 0..@tile_count() {
+    if area.is_near(@area(tile), margin) { result.has(tile) }
+  }
+
+  first_column = max(area.left - margin, 0) / @tile_size
+  last_column = (min(area.right + margin, @width) - 1) / @tile_size
+  first_row = max(area.top - margin, 0) / @tile_size
+  last_row = (min(area.bottom + margin, @height) - 1) / @tile_size
+
+  var tiles = List<Size>()
+  for row in first_row..last_row + 1 {
+    invariant every tile in 0..@tile_count() {
+      if area.is_near(@area(tile), margin) and tile / @columns() < row { tiles.has(tile) }
+    }
+
+    for column in first_column..last_column + 1 {
+      invariant every tile in 0..@tile_count() {
+        if area.is_near(@area(tile), margin) and tile < row * @columns() + column {
+          tiles.has(tile)
+        }
+      }
+
+      tiles.push(row * @columns() + column)
+    }
+  }
+
+  tiles
+}
