@@ -1,0 +1,26 @@
+fn reach(radius: Radius) -> Int { Kernel.new(:box, radius).reach }
+
+test reach {
+  0.5  => 0
+  0.51 => 1
+  1.5  => 1
+  1.51 => 2
+  16.0 => 16
+}
+
+test "each filter has its usual shape" {
+  expect Filter.box.weight(0.99) == 1.0 and Filter.tent.weight(0.25) == 0.75
+  expect Filter.gaussian.weight(1.0 / 3.0).is_near(0.60653 - 0.01111, 1e-5)
+  expect Filter.blackman_harris.weight(0.0).is_near(1.0, 1e-9)
+  expect Filter.blackman_harris.weight(0.5).is_near(0.21747, 1e-9)
+  expect Filter.all.all(filter => filter.weight(1.0) == 0.0)
+}
+
+test "weights are symmetric, are from 0 to 1, and never miss a sample's own pixel" {
+  kernel = Kernel.new(each(Filter.all), each(0.5, 0.7, 1.0, 1.5, 2.0, 16.0))
+  for phase in 0..phases {
+    weights = kernel.weights(phase)
+    expect weights == kernel.weights(phases - 1 - phase).reversed()
+    expect weights.all(weight => 0.0 <= weight <= 1.0) and weights[kernel.reach] > 0.0
+  }
+}
