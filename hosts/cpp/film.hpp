@@ -1,0 +1,115 @@
+// The library as a C++17 class, which frees what it owns, throws its errors and can be shared by
+// threads. The generated film.h documents each call and field.
+#pragma once
+
+#include <cstdint>
+#include <memory>
+#include <mutex>
+#include <new>
+#include <stdexcept>
+#include <vector>
+
+// Without this, film.h's types are hidden, and GCC warns of every class that has one as a member.
+#ifndef STET_HIDES_NOTHING
+#define STET_HIDES_NOTHING
+#endif
+#include "film.h"
+
+namespace film {
+
+using Color = film_Color;
+using Sample = film_Sample;
+using Settings = film_Settings;
+using Tally = film_Tally;
+
+namespace detail {
+
+template <class Error = std::runtime_error>
+void check(film_TryStatus status) {
+  if (status == film_OUT_OF_MEMORY) throw std::bad_alloc();
+  if (status != film_RETURNED) throw Error(film_stopped());
+}
+
+// Copies a list that the library returned, and frees it.
+template <class List>
+auto into_vector(List &list, void (*drop)(List *)) {
+  std::unique_ptr<List, void (*)(List *)> owner(&list, drop);
+  return std::vector(list.data, list.data + list.size);
+}
+
+}  // namespace detail
+
+// Throws std::invalid_argument if a side is out of range.
+inline Settings default_settings(int64_t width, int64_t height) {
+  Settings settings;
+  detail::check<std::invalid_argument>(
+      film_try_default_settings(nullptr, width, height, &settings));
+  return settings;
+}
+
+// Calls from several threads take turns. If one that changes the film runs out of memory, it throws
+// std::bad_alloc, the film is lost, and later calls throw std::runtime_error.
+class Film {
+ public:
+  // Throws std::invalid_argument if a setting is out of range. A memory limit of 0 means none.
+  explicit Film(const Settings &settings, size_t memory_limit = 0) {
+    heap_.limit = memory_limit;
+    detail::check<std::invalid_argument>(film_try_Film_new(&heap_, &settings, &film_));
+  }
+
+  ~Film() { film_free_heap(&heap_); }
+
+  // A heap can't move, so neither can a Film.
+  Film(const Film &) = delete;
+  Film &operator=(const Film &) = delete;
+
+  // Returns how many of the samples were rejected.
+  int64_t add(const Sample *samples, size_t count) {
+    Lock lock(mutex_);
+    return edit<int64_t>(film_try_Film_add, film_SampleSlice{samples, count});
+  }
+
+  int64_t add(const std::vector<Sample> &batch) { return add(batch.data(), batch.size()); }
+
+  Tally tally() const { return read<Tally>(film_try_Film_tally); }
+
+  std::vector<Color> preview() const {
+    auto pixels = read<film_ColorList>(film_try_Film_preview);
+    return detail::into_vector(pixels, film_drop_ColorList);
+  }
+
+ private:
+  using Lock = std::lock_guard<std::mutex>;
+
+  void check_not_lost() const {
+    if (is_lost_) throw std::runtime_error("the film was lost when an earlier call stopped");
+  }
+
+  // A call that only reads is made without the film's heap, so that it can't lose the film.
+  template <class Result, class Call, class... Arguments>
+  Result read(Call call, Arguments... arguments) const {
+    Lock lock(mutex_);
+    check_not_lost();
+    Result result;
+    detail::check(call(nullptr, &film_, arguments..., &result));
+    return result;
+  }
+
+  // The caller holds the lock, since a list in the result belongs to the film's heap.
+  template <class Result, class Call, class... Arguments>
+  Result edit(Call call, Arguments... arguments) {
+    check_not_lost();
+    Result result;
+    film_TryStatus status = call(&heap_, &film_, arguments..., &result);
+    is_lost_ = status != film_RETURNED;
+    detail::check(status);
+    return result;
+  }
+
+  mutable std::mutex mutex_;
+  film_Heap heap_{};
+  film_Film film_;
+  bool is_lost_ = false;
+};
+
+}  // namespace film

@@ -1,0 +1,15 @@
+#!/bin/sh
+set -eu
+
+# Builds the library, and builds and runs its callers in C++. It runs in the package's folder.
+out=dist/hosts
+stet build --lib c film.stet -o $out
+for part in film_rt film_try; do cc -O2 -c $out/$part.c -o $out/$part.o; done
+
+build() {
+  c++ -std=c++17 -O2 -Wall -Wextra -Werror -I$out hosts/cpp/$1.cpp \
+    $out/film_rt.o $out/film_try.o $out/libfilm.a -pthread -o $out/$1
+}
+
+build film_test
+$out/film_test
