@@ -16,3 +16,23 @@ test "bad samples are counted, and leave the picture as the good ones make it" {
 test "a new film is black" {
   expect Film.new(default_settings(3, 2)).preview() == [gray(0.0); 6]
 }
+
+test "a sample at a corner lights all four tiles" {
+  var film = Film.new(Settings { ..default_settings(4, 4), tile_size: 2, filter_radius: 1.0 })
+  _ = film.add([at(each(1.9, 2.0), each(1.9, 2.0), 1.0)])
+  expect film.preview()
+    == List.filled_by(16, i => gray(if i is 5 | 6 | 9 | 10 { 1.0 } else { 0.0 }))
+}
+
+test "a ramp has no seam where one tile has far more samples than the next" {
+  var film = Film.new(Settings { ..default_settings(8, 1), tile_size: 4 })
+  for pixel in 0..8 {
+    count = if pixel < 4 { 1024 } else { 16 }
+    positions = List.filled_by(count, i => F64(pixel) + (F64(i) + 0.5) / F64(count))
+    _ = film.add(positions.map(x => at(x, 0.5, F32(x))))
+  }
+
+  for pixel in 1..7 {
+    expect film.preview()[pixel].red.is_near(F32(pixel) + 0.5, 0.005)
+  }
+}

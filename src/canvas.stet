@@ -1,87 +1,82 @@
-// The picture itself. Each pixel is a weighted average of the samples around it, whichever tiles
-// they fell in.
+// The light that one tile's samples have left, on the tile and on the border of its neighbors.
+//
+// Tiles don't add into one shared picture, because they get different numbers of samples. A tile
+// with 1,000 for each pixel would swamp the edge of a neighbor with 16, and leave a seam. So each
+// canvas is divided by its own density of samples when they're put together.
 
-import ./filters { Kernel }
-import ./grid { Area, Coordinate, Side }
+import ./filters { Kernel, Reach }
+import ./grid { Area }
 import ./samples { Checked, Color }
 
 // The weighted sums of red, green and blue, and the sum of the weights. No number of F32 samples
 // can overflow an F64.
-pub type Sums = [F64; 4]
+type Sums = [F64; 4]
 
-// The rows have a border as wide as the kernel's reach, so that no sample needs clipping.
+// The sums are row by row, with a border of `reach` pixels all around the area.
 pub type Canvas {
-  pub readonly width: Side,
-  pub readonly height: Side,
-  pub readonly kernel: Kernel,
-  rows: List<List<Sums>>,
+  pub readonly area: Area,
+  pub readonly reach: Reach,
+  pub readonly sample_count: Size = 0,
+  sums: List<Sums>,
 }
-  claim @rows.size == @height + 2 * @kernel.reach
-  claim every row in @rows { row.size == @width + 2 * @kernel.reach }
+  claim @sums.size == (@area.width() + 2 * @reach) * (@area.height() + 2 * @reach)
 
-pub fn Canvas.new(width: Side, height: Side, take kernel: Kernel) -> Canvas {
-  border = 2 * kernel.reach
-  rows = List.filled(height + border, List.filled(width + border, [0.0; 4]))
-  Canvas { width, height, kernel, rows }
+pub fn Canvas.new(area: Area, reach: Reach) -> Canvas {
+  size = (area.width() + 2 * reach) * (area.height() + 2 * reach)
+  Canvas { area, reach, sums: List.filled(size, [0.0; 4]) }
 }
 
-pub fn Canvas.sums(self, x: Coordinate, y: Coordinate) -> Sums {
-  require x < @width, y < @height
+fn Canvas.stride(self) -> Int { @area.width() + 2 * @reach }
 
-  @rows[y + @kernel.reach][x + @kernel.reach]
-}
+pub inline fn Canvas.spread(edit self, sample: Checked, kernel: Kernel) {
+  require @area.has(sample.x.pixel, sample.y.pixel), kernel.reach == @reach
 
-pub inline fn Canvas.spread(edit self, sample: Checked) {
-  require sample.x.pixel < @width, sample.y.pixel < @height
-
-  // **Final is final.** A sample changes no pixel that's beyond the kernel's reach.
-  claim every y in 0..@height {
-    every x in 0..@width {
-      if (x - sample.x.pixel).abs() > @kernel.reach or (y - sample.y.pixel).abs() > @kernel.reach {
-        identical(@sums(x, y), (old self).sums(x, y))
-      }
+  light = [F64(sample.color.red), F64(sample.color.green), F64(sample.color.blue), 1.0]
+  across = kernel.weights(sample.x.phase)
+  for down, row_weight in kernel.weights(sample.y.phase) {
+    start = (sample.y.pixel - @area.top + down) * @stride() + sample.x.pixel - @area.left
+    for at, weight in across {
+      add_scaled(edit @sums[start + at], light, weight * row_weight)
     }
   }
 
-  light = [F64(sample.color.red), F64(sample.color.green), F64(sample.color.blue), 1.0]
-  across = @kernel.weights(sample.x.phase)
-  for down, row_weight in @kernel.weights(sample.y.phase) {
-    add_to_row(edit @rows[sample.y.pixel + down], sample.x.pixel, across, light, row_weight)
+  @sample_count += 1
+}
+
+inline fn add_scaled(edit total: Sums, part: Sums, scale: F64) {
+  var sums = total
+  for k in 0..4 { sums[k] += part[k] * scale }
+  total = sums
+}
+
+// An area of the picture that's being put together from the canvases that reach it.
+pub type Blend { pub readonly area: Area, sums: List<Sums> }
+  claim @sums.size == @area.pixel_count()
+
+pub fn Blend.new(area: Area) -> Blend {
+  Blend { area, sums: List.filled(area.pixel_count(), [0.0; 4]) }
+}
+
+pub fn Blend.add(edit self, canvas: Canvas) {
+  if canvas.sample_count == 0 { return }
+
+  scale = F64(canvas.area.pixel_count()) / F64(canvas.sample_count)
+  left = canvas.area.left - canvas.reach
+  top = canvas.area.top - canvas.reach
+  for y in max(top, @area.top)..min(canvas.area.bottom + canvas.reach, @area.bottom) {
+    for x in max(left, @area.left)..min(canvas.area.right + canvas.reach, @area.right) {
+      part = canvas.sums[(y - top) * canvas.stride() + x - left]
+      add_scaled(edit @sums[@area.index_of(x, y)], part, scale)
+    }
   }
 }
 
-inline fn add_to_row(edit row: [Sums], start: Coordinate, weights: [F64], light: Sums, scale: F64) {
-  require start + weights.size <= row.size
+// Returns the area's pixels, row by row. One that no sample has reached is black.
+pub fn Blend.colors(self) -> List<Color> { @sums.map(average) }
 
-  var scaled = light
-  for k in 0..4 { scaled[k] *= scale }
-  for at, weight in weights {
-    var sums = row[start + at]
-    for k in 0..4 { sums[k] += weight * scaled[k] }
-    row[start + at] = sums
-  }
-}
-
-// Returns an area's pixels, row by row.
-pub fn Canvas.develop(self, area: Area) -> List<Color> {
-  require area.right <= @width, area.bottom <= @height
-
-  claim result.size == area.width() * area.height()
-  claim every at, color in result {
-    identical(color, average(@sums(area.left + at % area.width(), area.top + at / area.width())))
-  }
-
-  width = area.width()
-  List.filled_by(
-    width * area.height(),
-    at => average(@sums(area.left + at % width, area.top + at / width)),
-  )
-}
-
-// A pixel that no sample has reached is black.
-pub fn average(sums: Sums) -> Color {
+fn average(sums: Sums) -> Color {
   [red, green, blue, weight] = sums
-  if weight == 0.0 { return Color { red: 0.0, green: 0.0, blue: 0.0 } }
+  if weight == 0.0 { return Color.black() }
   Color { red: narrow(red / weight), green: narrow(green / weight), blue: narrow(blue / weight) }
 }
 

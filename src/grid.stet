@@ -13,7 +13,17 @@ pub data Area { left: Coordinate, top: Coordinate, right: Coordinate, bottom: Co
 
 pub fn Area.width(self) -> Side { @right - @left }
 pub fn Area.height(self) -> Side { @bottom - @top }
+pub fn Area.pixel_count(self) -> Size { @width() * @height() }
 pub fn Area.has(self, x: Int, y: Int) -> Bool { @left <= x < @right and @top <= y < @bottom }
+
+// Where a pixel is among the area's, when they're listed row by row.
+pub fn Area.index_of(self, x: Int, y: Int) -> Size {
+  require @has(x, y)
+
+  claim result < @pixel_count()
+
+  (y - @top) * @width() + x - @left
+}
 
 // Whether the areas would overlap if one grew by `margin` pixels on every side.
 pub spec fn Area.is_near(self, other: Area, margin: Int) -> Bool {
@@ -28,6 +38,7 @@ pub data Grid { width: Side, height: Side, tile_size: Side }
 fn Grid.columns(self) -> Side { (@width - 1) / @tile_size + 1 }
 fn Grid.rows(self) -> Side { (@height - 1) / @tile_size + 1 }
 pub fn Grid.tile_count(self) -> Size { @columns() * @rows() }
+pub fn Grid.whole(self) -> Area { Area { left: 0, top: 0, right: @width, bottom: @height } }
 
 // The pixels of a tile. Those in the last row and column are cut off at the picture's edge.
 pub fn Grid.area(self, tile: Size) -> Area {

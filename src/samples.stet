@@ -9,6 +9,8 @@ pub data Color { red: F32, green: F32, blue: F32 }
 // center of the first pixel is at (0.5, 0.5).
 pub data Sample { x: F64, y: F64, color: Color }
 
+pub fn Color.black() -> Color { Color { red: 0.0, green: 0.0, blue: 0.0 } }
+
 // The strongest channel. Luminance would overlook a bright blue outlier.
 pub fn Color.brightness(self) -> F32 { max(@red, max(@green, @blue)) }
 
