@@ -36,3 +36,56 @@ test "a ramp has no seam where one tile has far more samples than the next" {
     expect film.preview()[pixel].red.is_near(F32(pixel) + 0.5, 0.005)
   }
 }
+
+// A row of three tiles, of 2 by 2 pixels each.
+fn strip(filter_radius: Radius = 1.5) -> Film {
+  quality = Quality { min_samples: 2, max_samples: 6, noise_target: 0.1, dark_level: 0.1 }
+  Film.new(Settings { ..default_settings(6, 2), tile_size: 2, filter_radius, quality })
+}
+
+// Gives each of a tile's pixels one sample at each level.
+fn Film.cover(edit self, tile: Size, levels: [F32]) {
+  area = @grid.area(tile)
+  for y in area.top..area.bottom {
+    for x in area.left..area.right {
+      _ = @add(levels.map(level => at(F64(x) + 0.5, F64(y) + 0.5, level)))
+    }
+  }
+}
+
+fn Film.work_list(edit self) -> List<Size> { @review().map(item => item.tile) }
+
+test "the work list has the noisiest tiles first, and follows new samples" {
+  var film = strip()
+  expect film.work_list() == [0, 1, 2]
+  film.cover(0, [1.0, 1.3])
+  film.cover(1, [0.0, 1.0])
+  expect film.work_list() == [2, 1, 0]
+  expect film.work_list() == [2, 1, 0]
+  film.cover(0, [1.15])
+  expect film.work_list() == [2, 1]
+}
+
+test "one pixel below the minimum keeps a tile on the list, and rejected samples don't help" {
+  var film = strip()
+  film.cover(0, [1.0, F32.nan(), -1.0])
+  for _ in 0..9 {
+    _ = film.add([at(0.5, 0.5, 1.0), at(1.5, 0.5, 1.0), at(0.5, 1.5, 1.0)])
+  }
+
+  expect film.work_list().has(0)
+  _ = film.add([at(1.5, 1.5, 1.0)])
+  expect not film.work_list().has(0)
+}
+
+test "a noisy tile leaves the list at the maximum count, and then takes no more" {
+  var film = strip()
+  film.cover(0, [0.0, 1.0, 0.0, 1.0, 0.0])
+  expect film.work_list().has(0)
+  film.cover(0, [1.0])
+  expect not film.work_list().has(0)
+
+  before = film.preview()
+  expect film.add([at(1.9, 0.5, 1.0)]) == 1
+  expect film.tally().rejected == Rejections { late: 1 } and film.preview() == before
+}
