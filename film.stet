@@ -46,6 +46,16 @@ pub data Tally { received: Int, accepted: Int, rejected: Rejections }
 // A tile that needs more samples.
 pub data Work { tile: Size, area: Area, shortfall: Shortfall }
 
+pub data Review {
+  // The tiles that need more samples, noisiest first. When there are none, all tiles are finished.
+  work: List<Work>,
+  // The tiles that this review finished. Each tile is listed by just one review.
+  finished: List<Size>,
+}
+
+// The pixels are row by row.
+pub data FinalTile { area: Area, pixels: List<Color> }
+
 // One picture that's being rendered.
 pub type Film {
   grid: Grid,
@@ -63,6 +73,25 @@ pub type Film {
   }
   // **Counted once.**
   claim @received == @tiles.sum(tile => tile.canvas.sample_count) + @rejected.total()
+  // **No seams.** No tile that still takes samples is within reach of a finished one.
+  claim every tile in @tiles {
+    every other in @tiles {
+      if tile.is_finished() and other.is_sampling() {
+        not tile.area().is_near(other.area(), @kernel.reach)
+      }
+    }
+  }
+  // **Final is final.**
+  claim every method { keeps_progress(old @tiles, @tiles) }
+
+// A tile that had stopped sampling has gained no light, and a finished one hasn't changed at all.
+spec fn keeps_progress(before: [Tile], after: [Tile]) -> Bool {
+  after.size == before.size and every index, tile in before {
+    (tile.is_sampling()
+        or (not after[index].is_sampling() and identical(after[index].canvas, tile.canvas)))
+      and (not tile.is_finished() or identical(after[index], tile))
+  }
+}
 
 export fn Film.new(settings: Settings) -> Film {
   claim result.received == 0 and identical(result.quality, settings.quality)
@@ -101,19 +130,88 @@ inline fn Film.receive(edit self, sample: Sample) {
   }
 }
 
-// Lists the tiles that need more samples, noisiest first. The others take no more from now on.
-export fn Film.review(edit self) -> List<Work> {
+// Decides which tiles need more samples. The others take no more from now on, and each is finished
+// once no tile that's still sampling can light it.
+export fn Film.review(edit self) -> Review {
+  claim every index, tile in @tiles { is_listed(result.work, index) == not tile.is_settled() }
+  claim if result.work.is_empty() {
+    every tile in @tiles { tile.is_finished() }
+  }
+
+  work = @find_work()
+  Review { work, finished: @finish_tiles() }
+}
+
+spec fn is_listed(work: [Work], tile: Int) -> Bool {
+  any item in work { item.tile == tile }
+}
+
+fn Film.find_work(edit self) -> List<Work> {
+  claim every index, tile in @tiles {
+    is_listed(result, index) == tile.is_sampling() and tile.is_sampling() != tile.is_settled()
+  }
+
   var work = List<Work>()
   for index in 0..@tiles.size {
+    invariant every item in work { item.tile < index }
+    invariant every done in 0..index {
+      is_listed(work, done) == @tiles[done].is_sampling()
+        and @tiles[done].is_sampling() != @tiles[done].is_settled()
+    }
+
     edit tile = @tiles[index]
-    if not tile.is_sampling() { continue }
-    if tile.review() is some(shortfall) {
+    if tile.is_sampling() and tile.review() is some(shortfall) {
       work.push(Work { tile: index, area: tile.area(), shortfall })
     }
   }
 
   work.sort_by(item => -item.shortfall.worst_noise)
   work
+}
+
+fn Film.finish_tiles(edit self) -> List<Size> {
+  claim every index, tile in old @tiles {
+    @tiles[index].is_sampling() == tile.is_sampling()
+      and identical(@tiles[index].pixels, tile.pixels)
+  }
+
+  claim if every tile in old @tiles { not tile.is_sampling() } {
+    every tile in @tiles { tile.is_finished() }
+  }
+
+  var finished = List<Size>()
+  for index in 0..@tiles.size {
+    if @tiles[index].stage is not :waiting { continue }
+    area = @tiles[index].area()
+    if @grid.tiles_near(area, @kernel.reach).any(near => @tiles[near].is_sampling()) { continue }
+
+    colors = @develop(area)
+    @tiles[index].finish(colors)
+    finished.push(index)
+  }
+
+  finished
+}
+
+// Returns none if the tile isn't finished, or if there's no such tile.
+export fn Film.final_tile(self, tile: Int) -> FinalTile? {
+  claim (result is not none) == (0 <= tile < @tiles.size and @tiles[tile].is_finished())
+
+  // **Enough samples.**
+  claim if result is not none {
+    every pixel in @tiles[tile].pixels { pixel.count >= @quality.min_samples }
+  }
+
+  // **Final is final.**
+  claim if result is some(given) {
+    given.area == @tiles[tile].area()
+      and @tiles[tile].stage is :finished(kept)
+      and identical(given.pixels, kept)
+  }
+
+  found = try @tiles.get(tile)
+  :finished(pixels) = found.stage else return none
+  FinalTile { area: found.area(), pixels }
 }
 
 export fn Film.tally(self) -> Tally {

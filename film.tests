@@ -53,7 +53,7 @@ fn Film.cover(edit self, tile: Size, levels: [F32]) {
   }
 }
 
-fn Film.work_list(edit self) -> List<Size> { @review().map(item => item.tile) }
+fn Film.work_list(edit self) -> List<Size> { @review().work.map(item => item.tile) }
 
 test "the work list has the noisiest tiles first, and follows new samples" {
   var film = strip()
@@ -88,4 +88,41 @@ test "a noisy tile leaves the list at the maximum count, and then takes no more"
   before = film.preview()
   expect film.add([at(1.9, 0.5, 1.0)]) == 1
   expect film.tally().rejected == Rejections { late: 1 } and film.preview() == before
+}
+
+test "a tile waits for its neighbors, and takes in their light" {
+  var film = strip()
+  film.cover(0, [0.0, 0.0])
+  expect film.review().finished == [] and film.final_tile(0) is none
+
+  film.cover(1, [1.0, 1.0])
+  expect film.review().finished == [0] and film.final_tile(1) is none
+  expect film.final_tile(0) is some(tile) and tile.pixels[0].red == 0.0 and tile.pixels[1].red > 0.0
+
+  film.cover(2, [1.0, 1.0])
+  expect film.review() == Review { work: [], finished: [1, 2] }
+  expect film.review() == Review { work: [], finished: [] }
+}
+
+test "a tile waits for just the tiles that the filter reaches" {
+  (radius, finished) = each((0.5, 2), (2.5, 1), (2.6, 0))
+  var film = strip(radius)
+  for tile in 0..2 { film.cover(tile, [1.0, 1.0]) }
+  expect film.review().finished.size == finished
+}
+
+test "a finished tile stays the same, in previews too" {
+  var film = strip()
+  film.cover(0, [0.25, 0.25])
+  film.cover(1, [0.5, 0.5])
+  _ = film.review()
+  first = film.final_tile(0) else panic("the tile is finished")
+  for tile in 0..3 { film.cover(tile, [1.0, 1.0]) }
+  _ = film.review()
+  expect film.final_tile(0) == first
+  expect [0, 1, 6, 7].map(pixel => film.preview()[pixel]) == first.pixels
+}
+
+test "there's no final tile outside the grid" {
+  expect strip().final_tile(each(-1, 3, Int.max_value())) is none
 }

@@ -4,10 +4,10 @@ import ./canvas { Canvas }
 import ./filters { Kernel, Reach }
 import ./grid { Area }
 import ./noise { Estimate, Quality, Shortfall, find_shortfall }
-import ./samples { Checked }
+import ./samples { Checked, Color }
 
 // A tile that has had enough samples takes no more, and waits for its neighbors.
-pub type Stage = sampling | waiting
+pub type Stage = sampling | waiting | finished(List<Color>)
 
 pub type Tile {
   pub readonly quality: Quality,
@@ -31,6 +31,11 @@ pub fn Tile.new(area: Area, reach: Reach, quality: Quality) -> Tile {
 
 pub fn Tile.area(self) -> Area { @canvas.area }
 pub fn Tile.is_sampling(self) -> Bool { @stage is :sampling }
+pub spec fn Tile.is_finished(self) -> Bool { @stage is :finished(_) }
+
+pub spec fn Tile.is_settled(self) -> Bool {
+  every pixel in @pixels { pixel.is_settled(@quality) }
+}
 
 pub inline fn Tile.accept(edit self, sample: Checked, kernel: Kernel) {
   require @is_sampling(), @area().has(sample.x.pixel, sample.y.pixel), kernel.reach == @canvas.reach
@@ -44,10 +49,16 @@ pub inline fn Tile.accept(edit self, sample: Checked, kernel: Kernel) {
 pub fn Tile.review(edit self) -> Shortfall? {
   require @is_sampling()
 
-  claim (result is none) == every pixel in @pixels { pixel.is_settled(@quality) }
+  claim (result is none) == @is_settled()
   claim (result is none) == not @is_sampling()
 
   if @known_shortfall is none { @known_shortfall = find_shortfall(@pixels, @quality) }
   if @known_shortfall is none { @stage = :waiting }
   @known_shortfall
+}
+
+pub fn Tile.finish(edit self, take colors: List<Color>) {
+  require @stage is :waiting
+
+  @stage = :finished(colors)
 }
