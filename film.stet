@@ -4,6 +4,7 @@ import ./src/canvas { Blend }
 import ./src/filters { Filter, Kernel, Radius }
 import ./src/grid { Area, Grid, Side }
 import ./src/noise { Quality, Shortfall }
+import ./src/outliers { Evidence, Outliers }
 import ./src/samples { Color, Sample }
 import ./src/tiles { Tile }
 
@@ -14,6 +15,7 @@ pub data Settings {
   filter: Filter,
   filter_radius: Radius,
   quality: Quality,
+  outliers: Outliers,
 }
 
 // Settings to start from, for a scene in which white is about 1.
@@ -25,6 +27,7 @@ export fn default_settings(width: Side, height: Side) -> Settings {
     filter: :gaussian,
     filter_radius: 1.5,
     quality: Quality { min_samples: 16, max_samples: 1024, noise_target: 0.05, dark_level: 0.1 },
+    outliers: Outliers { threshold: 8.0, ratio: 4.0, witnesses: 3 },
   }
 }
 
@@ -36,12 +39,14 @@ pub data Rejections {
   outside: Size = 0,
   // Its tile had already left the work list.
   late: Size = 0,
+  // It was still held when its tile left the work list.
+  uncorroborated: Size = 0,
 }
 
-export fn Rejections.total(self) -> Int { @invalid + @outside + @late }
+export fn Rejections.total(self) -> Int { @invalid + @outside + @late + @uncorroborated }
 
 // What has become of all the samples so far.
-pub data Tally { received: Int, accepted: Int, rejected: Rejections }
+pub data Tally { received: Int, accepted: Int, held: Int, rejected: Rejections }
 
 // A tile that needs more samples.
 pub data Work { tile: Size, area: Area, shortfall: Shortfall }
@@ -61,10 +66,12 @@ pub type Film {
   grid: Grid,
   kernel: Kernel,
   quality: Quality,
+  evidence: Evidence,
   tiles: List<Tile>,
   received: Size = 0,
   rejected: Rejections = Rejections {},
 }
+  claim @evidence.width == @grid.width and @evidence.height == @grid.height
   claim @tiles.size == @grid.tile_count()
   claim every index, tile in @tiles {
     tile.canvas.area == @grid.area(index)
@@ -72,7 +79,7 @@ pub type Film {
       and identical(tile.quality, @quality)
   }
   // **Counted once.**
-  claim @received == @tiles.sum(tile => tile.canvas.sample_count) + @rejected.total()
+  claim @received == @tiles.sum(tile => tile.kept()) + @rejected.total()
   // **No seams.** No tile that still takes samples is within reach of a finished one.
   claim every tile in @tiles {
     every other in @tiles {
@@ -100,7 +107,13 @@ export fn Film.new(settings: Settings) -> Film {
   grid = Grid { width: settings.width, height: settings.height, tile_size: settings.tile_size }
   quality = settings.quality
   tiles = List.filled_by(grid.tile_count(), at => Tile.new(grid.area(at), kernel.reach, quality))
-  Film { grid, kernel, quality, tiles }
+  Film {
+    grid,
+    kernel,
+    quality,
+    evidence: Evidence.new(grid.width, grid.height, settings.outliers),
+    tiles,
+  }
 }
 
 // Takes a batch of samples, which may be from anywhere in the picture and in any order. A bad one
@@ -111,23 +124,37 @@ export fn Film.add(edit self, batch: [Sample]) -> Int {
   claim @rejected.invalid == old @rejected.invalid + batch.count(sample => not sample.is_valid())
 
   rejected_before = @rejected.total()
-  for sample in batch { @receive(sample) }
+  var tiles_with_news = Set<Size>()
+  for sample in batch { @receive(sample, edit tiles_with_news) }
+  for index in tiles_with_news { @release_around(@tiles[index].area()) }
   @rejected.total() - rejected_before
 }
 
-inline fn Film.receive(edit self, sample: Sample) {
+inline fn Film.receive(edit self, sample: Sample, edit tiles_with_news: Set<Size>) {
   // **No contamination.** An invalid sample changes nothing but the counts.
-  claim if not sample.is_valid() { identical(@tiles, old @tiles) }
+  claim if not sample.is_valid() {
+    identical(@tiles, old @tiles) and identical(@evidence, old @evidence)
+  }
 
   @received += 1
   match sample.check(@grid.width, @grid.height) {
     :invalid => @rejected.invalid += 1
     :outside => @rejected.outside += 1
     :usable(checked) => {
-      edit tile = @tiles[@grid.tile_at(checked.x.pixel, checked.y.pixel)]
-      if tile.is_sampling() { tile.accept(checked, @kernel) } else { @rejected.late += 1 }
+      index = @grid.tile_at(checked.x.pixel, checked.y.pixel)
+      if @tiles[index].is_sampling() {
+        if @evidence.record(checked) { tiles_with_news.add(index) }
+        @tiles[index].offer(checked, @evidence, @kernel)
+      } else {
+        @rejected.late += 1
+      }
     }
   }
+}
+
+// A sample can corroborate one in the next pixel, which may be in another tile.
+fn Film.release_around(edit self, area: Area) {
+  for index in @grid.tiles_near(area, 1) { @tiles[index].release(@evidence, @kernel) }
 }
 
 // Decides which tiles need more samples. The others take no more from now on, and each is finished
@@ -160,8 +187,13 @@ fn Film.find_work(edit self) -> List<Work> {
     }
 
     edit tile = @tiles[index]
-    if tile.is_sampling() and tile.review() is some(shortfall) {
+    if not tile.is_sampling() { continue }
+
+    held = tile.held.size
+    if tile.review() is some(shortfall) {
       work.push(Work { tile: index, area: tile.area(), shortfall })
+    } else {
+      @rejected.uncorroborated += held
     }
   }
 
@@ -217,11 +249,12 @@ export fn Film.final_tile(self, tile: Int) -> FinalTile? {
 export fn Film.tally(self) -> Tally {
   // **Counted once.**
   claim result.received == @received
-  claim result.received == result.accepted + result.rejected.total()
+  claim result.received == result.accepted + result.held + result.rejected.total()
 
   Tally {
     received: @received,
     accepted: @tiles.sum(tile => tile.canvas.sample_count),
+    held: @tiles.sum(tile => tile.held.size),
     rejected: @rejected,
   }
 }

@@ -126,3 +126,33 @@ test "a finished tile stays the same, in previews too" {
 test "there's no final tile outside the grid" {
   expect strip().final_tile(each(-1, 3, Int.max_value())) is none
 }
+
+test "a lone firefly is held, counts for nothing, and is rejected when its tile closes" {
+  var film = strip()
+  film.cover(0, [0.5])
+  for (x, y) in [(1.5, 0.5), (0.5, 1.5), (1.5, 1.5)] { _ = film.add([at(x, y, 0.5)]) }
+  before = film.preview()
+  expect film.add([Sample { x: 0.5, y: 0.5, color: Color { ..gray(0.0), blue: 1e6 } }]) == 0
+  expect film.work_list().has(0) and film.tally().held == 1
+
+  _ = film.add([at(0.5, 0.5, 0.5)])
+  expect not film.work_list().has(0) and film.preview() == before
+  expect film.tally()
+    == Tally { received: 9, accepted: 8, held: 0, rejected: Rejections { uncorroborated: 1 } }
+}
+
+test "witnesses in the next tile release a held sample, but not a far brighter one" {
+  var film = strip(0.5)
+  _ = film.add([at(1.5, 0.5, 100.0), at(1.5, 1.5, 1e6), at(2.5, 0.5, 90.0)])
+  expect film.tally().held == 3 and film.preview()[1] == gray(0.0)
+  _ = film.add([at(2.5, 1.5, 80.0)])
+  expect film.tally().held == 1 and film.tally().accepted == 3
+  expect film.preview()[1] == gray(100.0) and film.preview()[7] == gray(0.0)
+}
+
+test "a scene that's bright all over loses nothing" {
+  var film = strip()
+  for tile in 0..3 { film.cover(tile, [F32.max_value(); 2]) }
+  expect film.review().finished == [0, 1, 2] and film.tally().accepted == 24
+  expect film.preview() == [gray(F32.max_value()); 12]
+}

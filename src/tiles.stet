@@ -4,6 +4,7 @@ import ./canvas { Canvas }
 import ./filters { Kernel, Reach }
 import ./grid { Area }
 import ./noise { Estimate, Quality, Shortfall, find_shortfall }
+import ./outliers { Evidence }
 import ./samples { Checked, Color }
 
 // A tile that has had enough samples takes no more, and waits for its neighbors.
@@ -14,11 +15,15 @@ pub type Tile {
   pub readonly stage: Stage = :sampling,
   pub readonly canvas: Canvas,
   pub readonly pixels: List<Estimate>,
+  // Bright samples that are waiting to be corroborated.
+  pub readonly held: List<Checked> = [],
   // What the last review found, if no sample has been accepted since.
   known_shortfall: Shortfall? = none,
 }
   claim @pixels.size == @canvas.area.pixel_count()
   claim @known_shortfall is none or identical(@known_shortfall, find_shortfall(@pixels, @quality))
+  claim every sample in @held { @canvas.area.has(sample.x.pixel, sample.y.pixel) }
+  claim @stage is :sampling or @held.is_empty()
   // **Counted once.** Each sample on the canvas counts toward one pixel.
   claim @canvas.sample_count == @pixels.sum(pixel => pixel.count)
   // **Enough samples.**
@@ -31,21 +36,47 @@ pub fn Tile.new(area: Area, reach: Reach, quality: Quality) -> Tile {
 
 pub fn Tile.area(self) -> Area { @canvas.area }
 pub fn Tile.is_sampling(self) -> Bool { @stage is :sampling }
+pub spec fn Tile.kept(self) -> Int { @canvas.sample_count + @held.size }
 pub spec fn Tile.is_finished(self) -> Bool { @stage is :finished(_) }
 
 pub spec fn Tile.is_settled(self) -> Bool {
   every pixel in @pixels { pixel.is_settled(@quality) }
 }
 
-pub inline fn Tile.accept(edit self, sample: Checked, kernel: Kernel) {
+// Accepts a sample if the evidence supports it, and otherwise holds it.
+pub inline fn Tile.offer(edit self, sample: Checked, evidence: Evidence, kernel: Kernel) {
   require @is_sampling(), @area().has(sample.x.pixel, sample.y.pixel), kernel.reach == @canvas.reach
+  require @area().right <= evidence.width, @area().bottom <= evidence.height
 
-  @canvas.spread(sample, kernel)
-  @pixels[@canvas.area.index_of(sample.x.pixel, sample.y.pixel)].add(sample)
-  @known_shortfall = none
+  // **Counted once.**
+  claim @kept() == (old self).kept() + 1
+
+  // **No lone fireflies.**
+  claim evidence.supports(sample) or identical(@canvas, old @canvas)
+
+  if evidence.supports(sample) {
+    @canvas.spread(sample, kernel)
+    @pixels[@canvas.area.index_of(sample.x.pixel, sample.y.pixel)].add(sample)
+    @known_shortfall = none
+  } else {
+    @held.push(sample)
+  }
 }
 
-// Returns what the tile still lacks. If that's nothing, it stops taking samples.
+// Accepts the held samples that the evidence now supports.
+pub fn Tile.release(edit self, evidence: Evidence, kernel: Kernel) {
+  require @area().right <= evidence.width, @area().bottom <= evidence.height
+  require kernel.reach == @canvas.reach
+
+  // **Counted once.**
+  claim @kept() == (old self).kept()
+
+  if not @held.any(sample => evidence.supports(sample)) { return }
+  for sample in replace(edit @held, []) { @offer(sample, evidence, kernel) }
+}
+
+// Returns what the tile still lacks. If that's nothing, it stops taking samples, and drops those
+// that it holds.
 pub fn Tile.review(edit self) -> Shortfall? {
   require @is_sampling()
 
@@ -53,7 +84,11 @@ pub fn Tile.review(edit self) -> Shortfall? {
   claim (result is none) == not @is_sampling()
 
   if @known_shortfall is none { @known_shortfall = find_shortfall(@pixels, @quality) }
-  if @known_shortfall is none { @stage = :waiting }
+  if @known_shortfall is none {
+    @stage = :waiting
+    @held = []
+  }
+
   @known_shortfall
 }
 
