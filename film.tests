@@ -156,3 +156,24 @@ test "a scene that's bright all over loses nothing" {
   expect film.review().finished == [0, 1, 2] and film.tally().accepted == 24
   expect film.preview() == [gray(F32.max_value()); 12]
 }
+
+test "whatever bits the colors have, every pixel is finite and not negative" (bits: [[u32; 3]]) {
+  settings = default_settings(3, 3)
+  outliers = Outliers { ..settings.outliers, threshold: F64.infinity() }
+  var film = Film.new(Settings { ..settings, tile_size: 2, filter: each(Filter.all), outliers })
+  for i, [red, green, blue] in bits {
+    color = Color {
+      red: F32.from_bits(red),
+      green: F32.from_bits(green),
+      blue: F32.from_bits(blue),
+    }
+
+    _ = film.add([Sample { x: F64(i % 7) * 0.49, y: F64(i % 5) * 0.7, color }])
+  }
+
+  for color in film.preview() {
+    expect [color.red, color.green, color.blue].all(
+      channel => channel.is_finite() and channel >= 0.0
+    )
+  }
+}
