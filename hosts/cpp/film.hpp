@@ -6,6 +6,7 @@
 #include <memory>
 #include <mutex>
 #include <new>
+#include <optional>
 #include <stdexcept>
 #include <vector>
 
@@ -17,10 +18,22 @@
 
 namespace film {
 
+using Area = film_Area;
 using Color = film_Color;
 using Sample = film_Sample;
 using Settings = film_Settings;
 using Tally = film_Tally;
+using Work = film_Work;
+
+struct Review {
+  std::vector<Work> work;         // Tiles that need more samples, noisiest first.
+  std::vector<int64_t> finished;  // Tiles that this review finished.
+};
+
+struct FinalTile {
+  Area area;
+  std::vector<Color> pixels;  // Row by row.
+};
 
 namespace detail {
 
@@ -30,10 +43,12 @@ void check(film_TryStatus status) {
   if (status != film_RETURNED) throw Error(film_stopped());
 }
 
-// Copies a list that the library returned, and frees it.
+// Frees a result of the library's, even if copying it throws.
+template <class Result>
+using Owner = std::unique_ptr<Result, void (*)(Result *)>;
+
 template <class List>
-auto into_vector(List &list, void (*drop)(List *)) {
-  std::unique_ptr<List, void (*)(List *)> owner(&list, drop);
+auto to_vector(const List &list) {
   return std::vector(list.data, list.data + list.size);
 }
 
@@ -71,11 +86,28 @@ class Film {
 
   int64_t add(const std::vector<Sample> &batch) { return add(batch.data(), batch.size()); }
 
+  Review review() {
+    Lock lock(mutex_);
+    auto found = edit<film_Review>(film_try_Film_review);
+    auto drop = [this](film_Review *review) { film_try_drop_Review(&heap_, review); };
+    std::unique_ptr<film_Review, decltype(drop)> owner(&found, drop);
+    return {detail::to_vector(found.work), detail::to_vector(found.finished)};
+  }
+
+  // Returns nothing if the tile isn't finished, or if there's no such tile.
+  std::optional<FinalTile> final_tile(int64_t tile) const {
+    auto found = read<film_FinalTileOrNone>(film_try_Film_final_tile, tile);
+    if (!found.is_some) return std::nullopt;
+    detail::Owner<film_FinalTile> owner(&found.value, film_drop_FinalTile);
+    return FinalTile{found.value.area, detail::to_vector(found.value.pixels)};
+  }
+
   Tally tally() const { return read<Tally>(film_try_Film_tally); }
 
   std::vector<Color> preview() const {
     auto pixels = read<film_ColorList>(film_try_Film_preview);
-    return detail::into_vector(pixels, film_drop_ColorList);
+    detail::Owner<film_ColorList> owner(&pixels, film_drop_ColorList);
+    return detail::to_vector(pixels);
   }
 
  private:

@@ -1,9 +1,14 @@
 // Tests the built library through film.hpp.
 #include "film.hpp"
 
+#include <atomic>
 #include <cmath>
 #include <cstdio>
 #include <cstdlib>
+#include <cstring>
+#include <map>
+#include <random>
+#include <thread>
 
 #define EXPECT(...)                                                                  \
   do {                                                                               \
@@ -55,10 +60,92 @@ void bad_settings_are_refused() {
   EXPECT(is_refused([](auto &settings) { settings.filter = 9; }));
   EXPECT(is_refused([](auto &settings) { settings.filter_radius = 0.25; }));
   EXPECT(is_refused([](auto &settings) { settings.filter_radius = NAN; }));
+  EXPECT(is_refused([](auto &settings) { settings.tile_size = 0; }));
+  EXPECT(is_refused([](auto &settings) { settings.quality.min_samples = 0; }));
+  EXPECT(is_refused([](auto &settings) { settings.quality.max_samples = 15; }));
+  EXPECT(is_refused([](auto &settings) { settings.quality.noise_target = NAN; }));
+  EXPECT(is_refused([](auto &settings) { settings.quality.dark_level = 0; }));
+  EXPECT(is_refused([](auto &settings) { settings.outliers.threshold = NAN; }));
+  EXPECT(is_refused([](auto &settings) { settings.outliers.ratio = INFINITY; }));
+  EXPECT(is_refused([](auto &settings) { settings.outliers.witnesses = 0; }));
 }
 
 void a_film_that_is_too_large_throws() {
   EXPECT(throws<std::bad_alloc>([] { film::Film film(film::default_settings(999, 999), 1 << 20); }));
+}
+
+void running_out_of_memory_loses_just_the_film() {
+  film::Settings settings = film::default_settings(32, 32);
+  settings.outliers.witnesses = 255;
+  film::Film film(settings, 3 << 19);
+
+  // At 28 for each pixel, none of these has enough witnesses, so all have to be stored.
+  std::vector<film::Sample> batch;
+  for (int i = 0; i < 28 * 1024; i++) batch.push_back({i % 32 + 0.5, i / 32 % 32 + 0.5, {99, 0, 0}});
+  EXPECT(throws<std::bad_alloc>([&] { film.add(batch); }));
+  EXPECT(throws<std::runtime_error>([&] { film.preview(); }));
+  EXPECT(throws<std::runtime_error>([&] { film.review(); }));
+}
+
+// One sample for each pixel, with more noise toward the right, and a few NaNs and fireflies.
+std::vector<film::Sample> rough_pass(film::Area area, std::mt19937 &random) {
+  std::vector<film::Sample> batch;
+  auto unit = [&] { return random() / 4294967296.0; };
+  for (int64_t y = area.top; y < area.bottom; y++) {
+    for (int64_t x = area.left; x < area.right; x++) {
+      double luck = unit();
+      float level = luck < 0.01 ? NAN : luck < 0.012 ? 5000 : 0.5 + unit() * x / 100;
+      batch.push_back({x + unit(), y + unit(), {level, level, level}});
+    }
+  }
+  return batch;
+}
+
+// The threads race for the same tiles, so their samples may arrive after another has closed one.
+void threads_add_and_review_at_once() {
+  film::Settings settings = film::default_settings(100, 60);
+  settings.tile_size = 16;
+  film::Film film(settings);
+  std::atomic<int64_t> pushed{0}, refused{0};
+  std::mutex finals_mutex;
+  std::map<int64_t, film::FinalTile> finals;
+
+  auto render = [&](unsigned seed) {
+    std::mt19937 random(seed);
+    for (bool has_work = true; has_work;) {
+      film::Review review = film.review();
+      has_work = !review.work.empty();
+      for (int64_t tile : review.finished) {
+        std::lock_guard lock(finals_mutex);
+        EXPECT(finals.emplace(tile, film.final_tile(tile).value()).second);
+      }
+      for (const film::Work &work : review.work) {
+        std::vector<film::Sample> batch = rough_pass(work.area, random);
+        pushed += batch.size();
+        refused += film.add(batch);
+      }
+      for (film::Color color : film.preview()) EXPECT(std::isfinite(color.red));
+    }
+  };
+  std::vector<std::thread> threads;
+  for (unsigned seed = 0; seed < 4; seed++) threads.emplace_back(render, seed);
+  for (std::thread &thread : threads) thread.join();
+
+  film::Tally tally = film.tally();
+  EXPECT(tally.received == pushed && tally.held == 0 && tally.rejected.uncorroborated > 0);
+  EXPECT(tally.accepted + refused + tally.rejected.uncorroborated == pushed);
+  EXPECT(finals.size() == 7 * 4 && !film.final_tile(7 * 4) && !film.final_tile(-1));
+
+  // Each tile, as it was when it was first handed out, is still what the picture shows.
+  std::vector<film::Color> picture = film.preview();
+  for (const auto &[index, tile] : finals) {
+    int64_t width = tile.area.right - tile.area.left;
+    for (int64_t y = tile.area.top; y < tile.area.bottom; y++) {
+      EXPECT(std::memcmp(&picture[y * settings.width + tile.area.left],
+                         &tile.pixels[(y - tile.area.top) * width],
+                         width * sizeof(film::Color)) == 0);
+    }
+  }
 }
 
 }  // namespace
@@ -67,4 +154,6 @@ int main() {
   bad_samples_are_counted_and_left_out();
   bad_settings_are_refused();
   a_film_that_is_too_large_throws();
+  running_out_of_memory_loses_just_the_film();
+  threads_add_and_review_at_once();
 }
