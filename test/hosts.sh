@@ -13,3 +13,8 @@ build() {
 
 build film_test
 $out/film_test
+
+# Nothing in the demo's scene is black, so a zero byte would be a pixel that was never finished.
+build demo
+$out/demo $out/demo.ppm
+[ "$(tr -d '\000' < $out/demo.ppm | wc -c)" -eq $((15 + 3 * 480 * 270)) ]
