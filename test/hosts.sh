@@ -18,3 +18,8 @@ $out/film_test
 build demo
 $out/demo $out/demo.ppm
 [ "$(tr -d '\000' < $out/demo.ppm | wc -c)" -eq $((15 + 3 * 480 * 270)) ]
+
+# A 4K frame, and then one so bright that every sample needs witnesses.
+build large_test
+$out/large_test 3840 2160 4 0.5
+$out/large_test 1920 1080 4 500

@@ -3,20 +3,12 @@
 
 #include <atomic>
 #include <cmath>
-#include <cstdio>
-#include <cstdlib>
 #include <cstring>
 #include <map>
 #include <random>
 #include <thread>
 
-#define EXPECT(...)                                                                  \
-  do {                                                                               \
-    if (!(__VA_ARGS__)) {                                                            \
-      std::fprintf(stderr, "%s:%d: failed: %s\n", __FILE__, __LINE__, #__VA_ARGS__); \
-      std::abort();                                                                  \
-    }                                                                                \
-  } while (false)
+#include "expect.hpp"
 
 namespace {
 
