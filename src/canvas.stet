@@ -33,14 +33,34 @@ pub inline fn Canvas.spread(edit self, sample: Checked, kernel: Kernel) {
 
   light = [F64(sample.color.red), F64(sample.color.green), F64(sample.color.blue), 1.0]
   across = kernel.weights(sample.x.phase)
-  for down, row_weight in kernel.weights(sample.y.phase) {
-    start = (sample.y.pixel - @area.top + down) * @stride() + sample.x.pixel - @area.left
-    for at, weight in across {
-      add_scaled(edit @sums[start + at], light, weight * row_weight)
-    }
+  down = kernel.weights(sample.y.phase)
+  stride = @stride()
+  corner = (sample.y.pixel - @area.top) * stride + sample.x.pixel - @area.left
+
+  // The default filter covers 3 by 3 pixels, and with a known size its loops are unrolled.
+  if @reach == 1 {
+    add_square(edit @sums[corner..], stride, 3, across, down, light)
+  } else {
+    add_square(edit @sums[corner..], stride, 2 * @reach + 1, across, down, light)
   }
 
   @sample_count += 1
+}
+
+inline fn add_square(
+  edit sums: [Sums],
+  stride: Size,
+  side: Size,
+  across: [F64],
+  down: [F64],
+  light: Sums,
+) {
+  require across.size == side, down.size == side, (side - 1) * stride + side <= sums.size
+
+  for y in 0..side {
+    edit row = sums[y * stride..y * stride + side]
+    for x in 0..side { add_scaled(edit row[x], light, across[x] * down[y]) }
+  }
 }
 
 inline fn add_scaled(edit total: Sums, part: Sums, scale: F64) {
