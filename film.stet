@@ -1,5 +1,8 @@
 // Gathers a renderer's light samples into finished tiles.
 
+// A panic would cost the caller its whole render, so each index and sum has to be proved.
+must only panic explicitly
+
 import ./src/canvas { Blend }
 import ./src/filters { Filter, Kernel, Radius }
 import ./src/grid { Area, Grid, Side }
@@ -251,12 +254,17 @@ export fn Film.tally(self) -> Tally {
   claim result.received == @received
   claim result.received == result.accepted + result.held + result.rejected.total()
 
-  Tally {
-    received: @received,
-    accepted: @tiles.sum(tile => tile.canvas.sample_count),
-    held: @tiles.sum(tile => tile.held.size),
-    rejected: @rejected,
+  var accepted = 0, held = 0
+  for at, tile in @tiles {
+    invariant accepted >= 0 and held >= 0
+    invariant accepted + held == @tiles[..at].sum(done => done.kept())
+
+    prove @tiles[..at + 1].sum(done => done.kept()) <= @received
+    accepted += tile.canvas.sample_count
+    held += tile.held.size
   }
+
+  Tally { received: @received, accepted, held, rejected: @rejected }
 }
 
 // The whole picture as it stands, row by row. A pixel that no sample has reached is black.
@@ -277,6 +285,9 @@ fn Film.develop(self, area: Area) -> List<Color> {
 }
 
 fn paste(edit picture: [Color], whole: Area, pixels: [Color], part: Area) {
+  require picture.size == whole.pixel_count(), pixels.size == part.pixel_count()
+  require whole.has(part.left, part.top), whole.has(part.right - 1, part.bottom - 1)
+
   for y in part.top..part.bottom {
     for x in part.left..part.right { picture[whole.index_of(x, y)] = pixels[part.index_of(x, y)] }
   }

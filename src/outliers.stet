@@ -2,7 +2,7 @@
 //
 // Evidence only ever grows, so the answer doesn't depend on the order in which samples arrive.
 
-import ./grid { Side }
+import ./grid { Coordinate, Side }
 import ./samples { Checked }
 
 // Each one costs 4 bytes for every pixel.
@@ -35,7 +35,9 @@ pub fn Evidence.new(width: Side, height: Side, rule: Outliers) -> Evidence {
   }
 }
 
-fn Evidence.start_of(self, x: Int, y: Int) -> Int { (y * @width + x) * (@rule.witnesses + 1) }
+fn Evidence.start_of(self, x: Coordinate, y: Coordinate) -> Int {
+  (y * @width + x) * (@rule.witnesses + 1)
+}
 
 // Returns false if this can't have corroborated any earlier sample.
 pub inline fn Evidence.record(edit self, sample: Checked) -> Bool {
