@@ -14,8 +14,10 @@ import ./src/tiles { Tile }
 pub data Settings {
   width: Side,
   height: Side,
+  // Tiles are square, and are numbered row by row from 0 at the top left.
   tile_size: Side,
   filter: Filter,
+  // A sample lights the pixels whose centers are nearer than this along both axes.
   filter_radius: Radius,
   quality: Quality,
   outliers: Outliers,
@@ -91,6 +93,8 @@ pub type Film {
       }
     }
   }
+  // **Enough samples.** The minimum stays what the caller set.
+  claim every method { identical(@quality, old @quality) }
   // **Final is final.**
   claim every method { keeps_progress(old @tiles, @tiles) }
 
@@ -138,6 +142,11 @@ inline fn Film.receive(edit self, sample: Sample, edit tiles_with_news: Set<Size
   claim if not sample.is_valid() {
     identical(@tiles, old @tiles) and identical(@evidence, old @evidence)
   }
+
+  // A good sample is only turned away if its tile has left the work list.
+  claim (@rejected == old @rejected)
+    == (sample.check(@grid.width, @grid.height) is :usable(good)
+      and @tiles[@grid.tile_at(good.x.pixel, good.y.pixel)].is_sampling())
 
   @received += 1
   match sample.check(@grid.width, @grid.height) {
@@ -251,7 +260,8 @@ export fn Film.final_tile(self, tile: Int) -> FinalTile? {
 
 export fn Film.tally(self) -> Tally {
   // **Counted once.**
-  claim result.received == @received
+  claim result.received == @received and result.rejected == @rejected
+  claim result.held == @tiles.sum(tile => tile.held.size)
   claim result.received == result.accepted + result.held + result.rejected.total()
 
   var accepted = 0, held = 0

@@ -52,7 +52,11 @@ pub inline fn Tile.offer(edit self, sample: Checked, evidence: Evidence, kernel:
   claim @kept() == (old self).kept() + 1
 
   // **No lone fireflies.**
-  claim evidence.supports(sample) or identical(@canvas, old @canvas)
+  claim if evidence.supports(sample) {
+    identical(@held, old @held)
+  } else {
+    identical(@canvas, old @canvas)
+  }
 
   if evidence.supports(sample) {
     @canvas.spread(sample, kernel)
