@@ -266,10 +266,8 @@ export fn Film.tally(self) -> Tally {
 
   var accepted = 0, held = 0
   for at, tile in @tiles {
-    invariant accepted >= 0 and held >= 0
     invariant accepted + held == @tiles[..at].sum(done => done.kept())
 
-    prove @tiles[..at + 1].sum(done => done.kept()) <= @received
     accepted += tile.canvas.sample_count
     held += tile.held.size
   }

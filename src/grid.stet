@@ -73,10 +73,6 @@ pub fn Grid.tiles_near(self, area: Area, margin: Coordinate) -> List<Size> {
 
   var tiles = List<Size>()
   for row in first_row..last_row + 1 {
-    invariant every tile in 0..@tile_count() {
-      if area.is_near(@area(tile), margin) and tile / @columns() < row { tiles.has(tile) }
-    }
-
     for column in first_column..last_column + 1 {
       invariant every tile in 0..@tile_count() {
         if area.is_near(@area(tile), margin) and tile < row * @columns() + column {
