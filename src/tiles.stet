@@ -75,6 +75,9 @@ pub fn Tile.release(edit self, evidence: Evidence, kernel: Kernel) {
   // **Counted once.**
   claim @kept() == (old self).kept()
 
+  // **Final is final.**
+  claim (old self).is_sampling() or identical(self, old self)
+
   if not @held.any(sample => evidence.supports(sample)) { return }
   for sample in replace(edit @held, []) { @offer(sample, evidence, kernel) }
 }
