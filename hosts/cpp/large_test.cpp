@@ -29,7 +29,7 @@ int main(int argc, char **argv) {
   film::Settings settings = film::default_settings(std::stoll(argv[1]), std::stoll(argv[2]));
   int64_t per_pixel = std::stoll(argv[3]);
   float level = std::stof(argv[4]);
-  settings.quality.min_samples = per_pixel;
+  settings.quality.min_samples = settings.quality.max_samples = per_pixel;
   film::Film film(settings);
 
   double adding = 0, reviewing = 0, previewing = 0;
