@@ -1,3 +1,98 @@
 # film
 
-Gathers a renderer's light samples into finished tiles. It's a library for C++, written in Stet.
+Gathers a renderer's light samples into finished tiles. Your C++ renderer does the tracing and pushes batches of samples. The library spreads each over nearby pixels, holds fireflies aside until other samples corroborate them, says which tiles are still too noisy, and hands out each tile once its neighbors can no longer change it.
+
+## Build and run
+You need Stet, and GCC or Clang with C++17. This builds the library and the demo, a small path tracer.
+
+```sh
+stet release film.stet --lib c -o out
+cc -O2 -c out/film_rt.c -o out/film_rt.o
+cc -O2 -c out/film_try.c -o out/film_try.o
+c++ -std=c++17 -O2 -Iout -Ihosts/cpp hosts/cpp/demo.cpp \
+  out/film_rt.o out/film_try.o out/libfilm.a -pthread -o out/demo
+out/demo out/demo.ppm
+```
+
+To start your own renderer, put this in place of demo.cpp.
+
+```cpp
+#include <cstdio>
+#include <random>
+
+#include "film.hpp"
+
+film::Color trace(double x, double y) { return {float(x / 64), float(y / 48), 0.5f}; }
+
+int main() {
+  film::Film film(film::default_settings(64, 48));
+  std::mt19937 random;
+  auto jitter = [&] { return random() / 4294967296.0; };
+
+  while (true) {
+    film::Review review = film.review();
+    for (int64_t index : review.finished) {
+      film::FinalTile tile = film.final_tile(index).value();
+      std::printf("tile %d is final, with %zu pixels\n", int(index), tile.pixels.size());
+    }
+    if (review.work.empty()) break;
+
+    for (const film::Work &work : review.work) {
+      std::vector<film::Sample> batch;
+      for (int64_t row = work.area.top; row < work.area.bottom; row++) {
+        for (int64_t column = work.area.left; column < work.area.right; column++) {
+          double x = column + jitter(), y = row + jitter();
+          batch.push_back({x, y, trace(x, y)});
+        }
+      }
+      film.add(batch);
+    }
+
+    // A pixel that only ever gets NaNs can't reach its minimum, so don't wait for it for ever.
+    if (film.tally().rejected.invalid > film.tally().accepted) return 1;
+  }
+}
+```
+
+## Calls
+| Call | What it does |
+|-|-|
+| `add(batch)` | Takes samples from anywhere in the picture, and returns how many it rejected. |
+| `review()` | Lists the tiles that need work, noisiest first, and those that have just finished. A tile that leaves the work list takes no more samples. |
+| `final_tile(index)` | Gives a finished tile's area and pixels. |
+| `preview()` | Gives the whole picture as it stands. |
+| `tally()` | Counts the samples that are accepted, held, or rejected as invalid, outside, late or uncorroborated. |
+
+Colors are linear, positions are in pixels from the top left, and pixels come row by row. Tiles may get very different numbers of samples, but spread each tile's evenly over it.
+
+[film.hpp](hosts/cpp/film.hpp) lets threads share a Film, and throws on a bad setting or a lack of memory. The generated film.h under it is plain C.
+
+## Settings
+The defaults suit a scene in which white is about 1.
+
+| Setting | Default | Meaning |
+|-|-|-|
+| `width`, `height` | | From 1 to 2^20 pixels |
+| `tile_size` | 32 | The side of a tile |
+| `filter` | `film_Filter_gaussian` | Or `box`, `tent` or `blackman_harris` |
+| `filter_radius` | 1.5 | From 0.5 to 16 pixels |
+| `quality.min_samples` | 16 | Every pixel needs this many accepted samples |
+| `quality.noise_target` | 0.05 | It then needs more until its standard error is at most this fraction of its mean, |
+| `quality.max_samples` | 1024 | or until it has this many |
+| `quality.dark_level` | 0.1 | A darker pixel's noise is measured against this instead |
+| `outliers.threshold` | 8 | A sample with a channel above this is held. Infinity holds none |
+| `outliers.witnesses` | 3 | It's accepted once this many others (1 to 255), in its pixel or the eight around it, |
+| `outliers.ratio` | 4 | are at least 1 / ratio as bright |
+
+With the defaults, a sample takes 20 to 40 ns on one server core when batches go tile by tile. A film takes about 105 bytes a pixel, which is 0.9 GB at 4K, where a preview or a review of every tile takes about 0.3 s.
+
+## What's proved
+- **Counted once.** Accepted, held and rejected samples always add up to the number pushed. A valid sample inside the picture is only rejected on arrival if its tile has left the work list.
+- **No contamination.** A sample with a NaN, an infinity or a negative channel is counted as invalid, and changes no pixel, noise estimate or evidence for other samples. That valid samples always average to a finite color is only tested.
+- **Enough samples.** Each pixel of a final tile has at least `min_samples` accepted samples.
+- **Final is final.** Once `final_tile` gives a tile, it gives the same one after any later call.
+- **No seams.** A tile isn't finished while one within the filter's reach still takes samples. That the reach matches the radius, and that neighbors' light is blended correctly, is only tested.
+- A tile is on the work list exactly when one of its pixels needs more samples, and if the list is empty, every tile is finished. The measure of noise is only tested.
+- No index or sum goes out of range, short of 2^56 samples.
+
+Filter weights, previews, the order of the work list and which bright samples are corroborated are only tested, by examples and against a slow model (tests/model.tests). test/hosts.sh tests the C++ class, with four threads at once, too little memory and a 4K frame. Settings are checked at run time.
