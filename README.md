@@ -25,17 +25,24 @@ To start your own renderer, put this in place of demo.cpp.
 film::Color trace(double x, double y) { return {float(x / 64), float(y / 48), 0.5f}; }
 
 int main() {
-  film::Film film(film::default_settings(64, 48));
+  film::Settings settings = film::default_settings(64, 48);
+  film::Film film(settings);
   std::mt19937 random;
   auto jitter = [&] { return random() / 4294967296.0; };
 
-  while (true) {
+  for (int64_t pass = 0;; pass++) {
     film::Review review = film.review();
     for (int64_t index : review.finished) {
       film::FinalTile tile = film.final_tile(index).value();
       std::printf("tile %d is final, with %zu pixels\n", int(index), tile.pixels.size());
     }
     if (review.work.empty()) break;
+
+    // A pixel that only ever gets NaNs can't reach its minimum, so don't wait for it for ever.
+    if (pass == 4 * settings.quality.max_samples) {
+      std::fprintf(stderr, "gave up on tile %d\n", int(review.work[0].tile));
+      return 1;
+    }
 
     for (const film::Work &work : review.work) {
       std::vector<film::Sample> batch;
@@ -47,9 +54,6 @@ int main() {
       }
       film.add(batch);
     }
-
-    // A pixel that only ever gets NaNs can't reach its minimum, so don't wait for it for ever.
-    if (film.tally().rejected.invalid > film.tally().accepted) return 1;
   }
 }
 ```

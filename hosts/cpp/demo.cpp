@@ -74,6 +74,13 @@ int main(int argc, char **argv) {
     std::cout << "pass " << pass << ": " << review.finished.size() << " tiles finished, "
               << review.work.size() << " need work, " << film.tally().held << " samples held\n";
     if (review.work.empty()) break;
+
+    // A pixel that only ever gets NaNs would keep its tile on the list for ever.
+    if (pass * samples_per_pass >= 4 * settings.quality.max_samples) {
+      std::cerr << "gave up on tile " << review.work[0].tile << '\n';
+      return 1;
+    }
+
     run_pass(film, review.work, pass);
   }
 
