@@ -1,9 +1,12 @@
 // Compares whole renders with a slow model, which keeps every sample and works everything out
 // afresh.
 
+import math { tau }
 import random
 
-import /film { Film, Rejections, Settings, Tally }
+import /film { Film, Rejections, Settings, Tally, Work }
+import /src/filters { Filter }
+import /src/grid { Area }
 import /src/noise { Quality }
 import /src/outliers { Outliers }
 import /src/samples { Color, Sample }
@@ -71,11 +74,17 @@ fn Model.add(edit self, batch: [Sample]) {
   }
 }
 
-fn Model.is_settled(self, x: Int, y: Int) -> Bool {
-  quality = @settings.quality
-  own = @samples(:accepted).filter(sample => whole(sample.x) == x and whole(sample.y) == y)
-  if own.size >= quality.max_samples { return true }
-  if own.size < quality.min_samples or own.size < 2 { return false }
+fn Model.accepted_in(self, x: Int, y: Int) -> List<Sample> {
+  var own = List<Sample>()
+  for Entry { sample, fate } in @entries {
+    if fate is :accepted and whole(sample.x) == x and whole(sample.y) == y { own.push(sample) }
+  }
+
+  own
+}
+
+fn Model.noise(self, own: [Sample]) -> F64 {
+  if own.size < 2 { return F64.infinity() }
 
   count = F64(own.size)
   var variance = 0.0, power = 0.0
@@ -86,12 +95,29 @@ fn Model.is_settled(self, x: Int, y: Int) -> Bool {
     power += mean * mean / 3.0
   }
 
-  (variance / count).sqrt() <= quality.noise_target * max(power.sqrt(), quality.dark_level)
+  (variance / count).sqrt() / max(power.sqrt(), @settings.quality.dark_level)
+}
+
+fn Model.is_enough(self, own: [Sample]) -> Bool {
+  quality = @settings.quality
+  if own.size >= quality.max_samples { return true }
+  own.size >= quality.min_samples and @noise(own) <= quality.noise_target
+}
+
+// The accepted samples of each of a tile's pixels that needs more.
+fn Model.unsettled(self, tile: Int) -> List<List<Sample>> {
+  @pixels_of(tile).map(((x, y)) => @accepted_in(x, y)).filter(own => not @is_enough(own))
+}
+
+fn Model.area(self, tile: Int) -> Area {
+  xs = @pixels_of(tile).map(pixel => pixel.0).sorted()
+  ys = @pixels_of(tile).map(pixel => pixel.1).sorted()
+  Area { left: xs[0], top: ys[0], right: xs[xs.size - 1] + 1, bottom: ys[ys.size - 1] + 1 }
 }
 
 fn Model.review(edit self) {
   for tile in 0..@tile_count() {
-    if @pixels_of(tile).all(((x, y)) => @is_settled(x, y)) { @closed.add(tile) }
+    if @unsettled(tile).is_empty() { @closed.add(tile) }
   }
 
   for index in 0..@entries.size {
@@ -123,8 +149,22 @@ fn Model.tally(self) -> Tally {
   }
 }
 
-fn Model.tent(self, position: F64, pixel: Int) -> F64 {
-  max(0.0, 1.0 - (F64(pixel) + 0.5 - position).abs() / @settings.filter_radius)
+fn bell(offset: F64, deviation: F64) -> F64 { (-0.5 * (offset / deviation).powi(2)).exp() }
+
+fn Model.weight(self, position: F64, pixel: Int) -> F64 {
+  radius = @settings.filter_radius
+  offset = F64(pixel) + 0.5 - position
+  if offset.abs() >= radius { return 0.0 }
+
+  match @settings.filter {
+    :box => 1.0
+    :tent => radius - offset.abs()
+    :gaussian => bell(offset, radius / 3.0) - bell(radius, radius / 3.0)
+    :blackman_harris => {
+      turn = tau * (offset + radius) / (2.0 * radius)
+      0.35875 - 0.48829 * turn.cos() + 0.14128 * (2.0 * turn).cos() - 0.01168 * (3.0 * turn).cos()
+    }
+  }
 }
 
 fn Model.picture(self) -> List<List<F64>> {
@@ -136,7 +176,7 @@ fn Model.picture(self) -> List<List<F64>> {
   @pixels().map(((x, y)) => {
     var sums = [0.0; 3], total = 0.0
     for sample in accepted {
-      weight = @tent(sample.x, x) * @tent(sample.y, y)
+      weight = @weight(sample.x, x) * @weight(sample.y, y)
       if weight == 0.0 { continue }
       share = weight / density[@tile_of(sample)]
       total += share
@@ -155,17 +195,17 @@ fn any_settings(edit rng: random.Rng) -> Settings {
     width: 1 + rng.below(7),
     height: 1 + rng.below(5),
     tile_size: 1 + rng.below(3),
-    filter: :tent,
+    filter: pick(edit rng, Filter.all),
     filter_radius: pick(edit rng, [0.5, 1.0, 1.5, 2.25]),
     quality: Quality {
       min_samples,
       max_samples: min_samples + rng.below(6),
-      noise_target: 0.3,
-      dark_level: 0.5,
+      noise_target: pick(edit rng, [0.1, 0.3, 0.6]),
+      dark_level: pick(edit rng, [0.1, 0.5, 2.0]),
     },
     outliers: Outliers {
-      threshold: pick(edit rng, [0.0, 2.0]),
-      ratio: pick(edit rng, [1.0, 4.0]),
+      threshold: pick(edit rng, [0.0, 2.0, 8.0, F64.infinity()]),
+      ratio: pick(edit rng, [1.0, 1.5, 4.0]),
       witnesses: 1 + rng.below(3),
     },
   }
@@ -200,24 +240,61 @@ fn any_sample(edit rng: random.Rng, settings: Settings) -> Sample {
   }
 }
 
-test "a film agrees with the model after each batch and review" (seed: u32) {
-  var rng = random.new(seed)
-  settings = any_settings(edit rng)
+// As many samples as a tile can need, which are equally bright and so corroborate each other.
+fn closing_batch(edit rng: random.Rng, model: Model, tile: Int) -> List<Sample> {
+  count = max(model.settings.quality.max_samples, model.settings.outliers.witnesses + 1)
+  model.pixels_of(tile).flat_map(((x, y)) => List.filled_by(count, _ => Sample {
+    x: F64(x) + (F64(rng.below(256)) + 0.5) / 256.0,
+    y: F64(y) + (F64(rng.below(256)) + 0.5) / 256.0,
+    color: Color { red: 1.0, green: F32(rng.float()), blue: F32(rng.float()) },
+  }))
+}
+
+fn check_work(work: [Work], model: Model) {
+  tiles = List.filled_by(model.tile_count(), tile => tile)
+  expect work.map(item => item.tile).sorted() == tiles.filter(tile => not model.closed.has(tile))
+
+  for Work { tile, area, shortfall } in work {
+    unsettled = model.unsettled(tile)
+    worst = unsettled.map(own => model.noise(own)).max() else panic("the tile needs work")
+    expect area == model.area(tile)
+    expect shortfall.unsettled_pixels == unsettled.size
+    expect shortfall.fewest_samples == unsettled.map(own => own.size).min()
+    if worst.is_finite() {
+      expect shortfall.worst_noise.is_near(worst, 1e-9 * worst)
+    } else {
+      expect shortfall.worst_noise == worst
+    }
+  }
+
+  // The model rounds differently, so the order goes by the noise that was just checked.
+  expect work == work.sorted_by(item => (-item.shortfall.worst_noise, item.tile))
+}
+
+// Renders a picture to its end, and compares the two after every call. Random samples alone would
+// seldom close a large tile, so each also gets a closing batch at some point.
+fn check_render(edit rng: random.Rng, settings: Settings, batches: Int) {
   var real = Film.new(settings), model = Model { settings }, finished = Set<Int>()
   tiles = List.filled_by(model.tile_count(), tile => tile)
-  for _ in 0..8 {
+  for round in 0..=batches {
+    is_last = round == batches
     size = rng.below(2 * settings.width * settings.height + 1)
-    batch = List.filled_by(size, _ => any_sample(edit rng, settings))
+    var batch = List.filled_by(size, _ => any_sample(edit rng, settings))
+    for tile in tiles {
+      if is_last or rng.below(2 * batches) == 0 {
+        batch.append(closing_batch(edit rng, model, tile))
+      }
+    }
+
     rejected_before = model.tally().rejected.total()
     model.add(batch)
     expect real.add(batch) == model.tally().rejected.total() - rejected_before
     expect real.tally() == model.tally()
 
-    if rng.below(3) > 0 {
+    if is_last or rng.below(3) > 0 {
       model.review()
       review = real.review()
-      expect review.work.map(item => item.tile).sorted()
-        == tiles.filter(tile => not model.closed.has(tile))
+      check_work(review.work, model)
       expect review.finished
         == tiles.filter(tile => not finished.has(tile) and model.is_finished(tile))
       expect real.tally() == model.tally()
@@ -234,10 +311,35 @@ test "a film agrees with the model after each batch and review" (seed: u32) {
     for tile in tiles {
       shown = model.pixels_of(tile).map(((x, y)) => preview[y * settings.width + x])
       if real.final_tile(tile) is some(given) {
-        expect finished.has(tile) and given.pixels == shown
+        expect finished.has(tile) and given.area == model.area(tile) and given.pixels == shown
       } else {
         expect not finished.has(tile)
       }
     }
   }
+
+  expect finished.size == tiles.size
+}
+
+test "a film agrees with the model after each batch and review" (seed: u32) {
+  set_time_limit(120s)
+  var rng = random.new(seed)
+  settings = any_settings(edit rng)
+  check_render(edit rng, settings, 8)
+}
+
+// The model's time goes with the square of the pixels, so a long picture has to be thin.
+test "a film with large tiles or a wide filter agrees with the model" (seed: u32) {
+  set_time_limit(120s)
+  var rng = random.new(seed)
+  (width, height) = pick(edit rng, [(37, 2), (2, 37), (66, 1), (9, 8)])
+  settings = Settings {
+    ..any_settings(edit rng),
+    width,
+    height,
+    tile_size: pick(edit rng, [4, 5, 7, 16, 32]),
+    filter_radius: pick(edit rng, [0.5, 0.51, 1.5, 1.51, 2.5, 4.5, 4.6, 7.3, 16.0]),
+  }
+
+  check_render(edit rng, settings, 4)
 }
