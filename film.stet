@@ -6,7 +6,7 @@ must only panic explicitly
 import ./src/canvas { Blend }
 import ./src/filters { Filter, Kernel, Radius }
 import ./src/grid { Area, Grid, Side }
-import ./src/noise { Quality, Shortfall }
+import ./src/noise { Quality, Shortfall, find_shortfall }
 import ./src/outliers { Evidence, Outliers }
 import ./src/samples { Color, Sample }
 import ./src/tiles { Tile }
@@ -97,6 +97,10 @@ pub type Film {
   claim every method { identical(@quality, old @quality) }
   // **Final is final.**
   claim every method { keeps_progress(old @tiles, @tiles) }
+  // Only a review closes or finishes a tile.
+  claim every method except [review, find_work, finish_tiles] {
+    every index, tile in old @tiles { identical(@tiles[index].stage, tile.stage) }
+  }
 
 // A tile that had stopped sampling has gained no light, and a finished one hasn't changed at all.
 spec fn keeps_progress(before: [Tile], after: [Tile]) -> Bool {
@@ -109,6 +113,7 @@ spec fn keeps_progress(before: [Tile], after: [Tile]) -> Bool {
 
 export fn Film.new(settings: Settings) -> Film {
   claim result.received == 0 and identical(result.quality, settings.quality)
+  claim every tile in result.tiles { tile.is_sampling() }
 
   kernel = Kernel.new(settings.filter, settings.filter_radius)
   grid = Grid { width: settings.width, height: settings.height, tile_size: settings.tile_size }
@@ -177,6 +182,10 @@ export fn Film.review(edit self) -> Review {
     every tile in @tiles { tile.is_finished() }
   }
 
+  claim every item in result.work { item.describes(@tiles) }
+  claim lists_no_tile_twice(result.work)
+  claim lists_newly_finished(result.finished, old @tiles, @tiles)
+
   work = @find_work()
   Review { work, finished: @finish_tiles() }
 }
@@ -185,7 +194,37 @@ spec fn is_listed(work: [Work], tile: Int) -> Bool {
   any item in work { item.tile == tile }
 }
 
+spec fn Work.describes(self, tiles: [Tile]) -> Bool {
+  tiles.get(@tile) is some(tile)
+    and @area == tile.area()
+    and identical(find_shortfall(tile.pixels, tile.quality), some(@shortfall))
+}
+
+spec fn lists_no_tile_twice(work: [Work]) -> Bool {
+  every j in 0..work.size {
+    every i in 0..j { work[i].tile != work[j].tile }
+  }
+}
+
+// The list has just the tiles that are finished now and weren't before, each once and in order.
+spec fn lists_newly_finished(list: [Size], before: [Tile], after: [Tile]) -> Bool {
+  before.size == after.size
+    and is_rising(list)
+    and (every index in list { index < after.size })
+    and every index, tile in after {
+      list.has(index) == (tile.is_finished() and not before[index].is_finished())
+    }
+}
+
+spec fn is_rising(list: [Size]) -> Bool {
+  every j in 0..list.size {
+    every i in 0..j { list[i] < list[j] }
+  }
+}
+
 fn Film.find_work(edit self) -> List<Work> {
+  claim every item in result { item.describes(@tiles) }
+  claim lists_no_tile_twice(result)
   claim every index, tile in @tiles {
     is_listed(result, index) == tile.is_sampling() and tile.is_sampling() != tile.is_settled()
   }
@@ -214,6 +253,7 @@ fn Film.find_work(edit self) -> List<Work> {
 }
 
 fn Film.finish_tiles(edit self) -> List<Size> {
+  claim lists_newly_finished(result, old @tiles, @tiles)
   claim every index, tile in old @tiles {
     @tiles[index].is_sampling() == tile.is_sampling()
       and identical(@tiles[index].pixels, tile.pixels)
@@ -225,6 +265,11 @@ fn Film.finish_tiles(edit self) -> List<Size> {
 
   var finished = List<Size>()
   for index in 0..@tiles.size {
+    invariant is_rising(finished) and every done in finished { done < index }
+    invariant every at, tile in @tiles {
+      finished.has(at) == (tile.is_finished() and not (old @tiles)[at].is_finished())
+    }
+
     if @tiles[index].stage is not :waiting { continue }
     area = @tiles[index].area()
     if @grid.tiles_near(area, @kernel.reach).any(near => @tiles[near].is_sampling()) { continue }
