@@ -3,7 +3,7 @@
 // A panic would cost the caller its whole render, so each index and sum has to be proved.
 must only panic explicitly
 
-import ./src/canvas { Blend }
+import ./src/canvas { Blend, is_picture_of }
 import ./src/filters { Filter, Kernel, Radius }
 import ./src/grid { Area, Grid, Side }
 import ./src/noise { Quality, Shortfall, find_shortfall }
@@ -225,6 +225,7 @@ spec fn is_rising(list: [Size]) -> Bool {
 fn Film.find_work(edit self) -> List<Work> {
   claim every item in result { item.describes(@tiles) }
   claim lists_no_tile_twice(result)
+  claim every index, tile in @tiles { tile.is_finished() == (old @tiles)[index].is_finished() }
   claim every index, tile in @tiles {
     is_listed(result, index) == tile.is_sampling() and tile.is_sampling() != tile.is_settled()
   }
@@ -291,6 +292,9 @@ export fn Film.final_tile(self, tile: Int) -> FinalTile? {
     every pixel in @tiles[tile].pixels { pixel.count >= @quality.min_samples }
   }
 
+  // **No contamination.**
+  claim if result is some(given) { is_picture_of(given.pixels, given.area) }
+
   // **Final is final.**
   claim if result is some(given) {
     given.area == @tiles[tile].area()
@@ -322,6 +326,9 @@ export fn Film.tally(self) -> Tally {
 
 // The whole picture as it stands, row by row. A pixel that no sample has reached is black.
 export fn Film.preview(self) -> List<Color> {
+  // **No contamination.**
+  claim is_picture_of(result, @grid.whole())
+
   var picture = List.filled(@grid.whole().pixel_count(), Color.black())
   for tile in @tiles {
     paste(edit picture, @grid.whole(), @develop(tile.area()), tile.area())
@@ -332,6 +339,8 @@ export fn Film.preview(self) -> List<Color> {
 
 // Works out an area's pixels from all the tiles whose samples can reach it.
 fn Film.develop(self, area: Area) -> List<Color> {
+  claim is_picture_of(result, area)
+
   var blend = Blend.new(area)
   for index in @grid.tiles_near(area, @kernel.reach) { blend.add(@tiles[index].canvas) }
   blend.colors()

@@ -4,13 +4,29 @@
 // with 1,000 for each pixel would swamp the edge of a neighbor with 16, and leave a seam. So each
 // canvas is divided by its own density of samples when they're put together.
 
-import ./filters { Kernel, Reach }
+import ./filters { Kernel, Reach, Weight }
 import ./grid { Area }
 import ./samples { Checked, Color }
 
 // The weighted sums of red, green and blue, and the sum of the weights. No number of F32 samples
 // can overflow an F64.
 type Sums = [F64; 4]
+
+spec fn is_within(sums: Sums, most_light: F64, most_weight: F64) -> Bool {
+  [red, green, blue, weight] = sums
+  0.0 <= red <= most_light
+    and 0.0 <= green <= most_light
+    and 0.0 <= blue <= most_light
+    and 0.0 <= weight <= most_weight
+}
+
+spec fn is_one_sample(sums: Sums) -> Bool { is_within(sums, 3.5e38, 1.0) }
+
+// A sum stops growing once what's added is under 2^-54 of it, so these hold for any sample count.
+spec fn fits_canvas(sums: Sums) -> Bool { is_within(sums, 1e56, 1e17) }
+
+// The light's limit is past the prover's range, but a finite weight is enough to rule out a NaN.
+spec fn fits_blend(sums: Sums) -> Bool { is_within(sums, F64.infinity(), 1e52) }
 
 // The sums are row by row, with a border of `reach` pixels all around the area.
 pub type Canvas {
@@ -20,6 +36,8 @@ pub type Canvas {
   sums: List<Sums>,
 }
   claim @sums.size == (@area.width() + 2 * @reach) * (@area.height() + 2 * @reach)
+  // **No contamination.**
+  claim every pixel in @sums { fits_canvas(pixel) }
 
 pub fn Canvas.new(area: Area, reach: Reach) -> Canvas {
   size = (area.width() + 2 * reach) * (area.height() + 2 * reach)
@@ -51,11 +69,15 @@ inline fn add_square(
   edit sums: [Sums],
   stride: Size,
   side: Size,
-  across: [F64],
-  down: [F64],
+  across: [Weight],
+  down: [Weight],
   light: Sums,
 ) {
   require across.size == side, down.size == side, (side - 1) * stride + side <= sums.size
+  proved require every pixel in sums { fits_canvas(pixel) }
+  proved require is_one_sample(light)
+
+  claim every pixel in sums { fits_canvas(pixel) }
 
   for y in 0..side {
     edit row = sums[y * stride..y * stride + side]
@@ -64,6 +86,14 @@ inline fn add_square(
 }
 
 inline fn add_scaled(edit total: Sums, part: Sums, scale: F64) {
+  claim if fits_canvas(old total) and is_one_sample(part) and 0.0 <= scale <= 1.0 {
+    fits_canvas(total)
+  }
+
+  claim if fits_blend(old total) and fits_canvas(part) and 0.0 <= scale <= 1e17 {
+    fits_blend(total)
+  }
+
   var sums = total
   for k in 0..4 { sums[k] += part[k] * scale }
   total = sums
@@ -72,6 +102,7 @@ inline fn add_scaled(edit total: Sums, part: Sums, scale: F64) {
 // An area of the picture that's being put together from the canvases that reach it.
 pub type Blend { pub readonly area: Area, sums: List<Sums> }
   claim @sums.size == @area.pixel_count()
+  claim every pixel in @sums { fits_blend(pixel) }
 
 pub fn Blend.new(area: Area) -> Blend {
   Blend { area, sums: List.filled(area.pixel_count(), [0.0; 4]) }
@@ -81,6 +112,7 @@ pub fn Blend.add(edit self, canvas: Canvas) {
   if canvas.sample_count == 0 { return }
 
   scale = F64(canvas.area.pixel_count()) / F64(canvas.sample_count)
+  prove 0.0 <= scale <= 1e17  // Without this, the proof is slow.
   left = canvas.area.left - canvas.reach
   top = canvas.area.top - canvas.reach
   for y in max(top, @area.top)..min(canvas.area.bottom + canvas.reach, @area.bottom) {
@@ -91,14 +123,32 @@ pub fn Blend.add(edit self, canvas: Canvas) {
   }
 }
 
+// There's a color for each pixel, and none has a NaN, an infinity or a negative channel.
+pub spec fn is_picture_of(colors: [Color], area: Area) -> Bool {
+  colors.size == area.pixel_count() and every color in colors { color.is_light() }
+}
+
 // Returns the area's pixels, row by row. One that no sample has reached is black.
-pub fn Blend.colors(self) -> List<Color> { @sums.map(average) }
+pub fn Blend.colors(self) -> List<Color> {
+  // **No contamination.**
+  claim is_picture_of(result, @area)
+
+  @sums.map(average)
+}
 
 fn average(sums: Sums) -> Color {
+  proved require fits_blend(sums)
+
+  claim result.is_light()
+
   [red, green, blue, weight] = sums
   if weight == 0.0 { return Color.black() }
   Color { red: narrow(red / weight), green: narrow(green / weight), blue: narrow(blue / weight) }
 }
 
 // Rounding could carry a long average of the largest F32 past it, and so to infinity.
-fn narrow(channel: F64) -> F32 { F32(min(channel, F64(F32.max_value()))) }
+fn narrow(channel: F64) -> F32 {
+  claim if channel >= 0.0 { result.is_finite() and result >= 0.0 }
+
+  F32(min(channel, F64(F32.max_value())))
+}

@@ -14,6 +14,9 @@ pub type Radius = F64 where 0.5 <= it <= 16.0
 // How many pixels beyond its own a sample can light, in each direction.
 pub type Reach = Int where 0 <= it <= 16
 
+// The prover can't follow `exp` or `cos`, so this is checked as a Kernel is made.
+pub type Weight = F64 where 0.0 <= it <= 1.0
+
 // The weight at a distance that's given as a fraction of the radius.
 fn Filter.weight(self, distance: F64) -> F64 {
   if distance >= 1.0 { return 0.0 }
@@ -34,7 +37,7 @@ fn Filter.weight(self, distance: F64) -> F64 {
 }
 
 // A filter's weights, worked out beforehand for each phase.
-pub type Kernel { pub readonly reach: Reach, table: List<F64> }
+pub type Kernel { pub readonly reach: Reach, table: List<Weight> }
   claim @table.size == phases * (2 * @reach + 1)
 
 pub fn Kernel.new(filter: Filter, radius: Radius) -> Kernel {
@@ -43,14 +46,15 @@ pub fn Kernel.new(filter: Filter, radius: Radius) -> Kernel {
   table = List.filled_by(phases * span, at => {
     sample = (F64(at / span) + 0.5) / F64(phases)
     pixel_center = F64(at % span - reach) + 0.5
-    filter.weight((pixel_center - sample).abs() / radius)
+    weight = filter.weight((pixel_center - sample).abs() / radius)
+    Weight.of(weight) else panic("a filter's weights are from 0 to 1")
   })
 
   Kernel { reach, table }
 }
 
 // The weights of the pixels from `reach` before a sample's own to `reach` after it.
-pub inline fn Kernel.weights(self, phase: Phase) -> [F64] {
+pub inline fn Kernel.weights(self, phase: Phase) -> [Weight] {
   claim result.size == 2 * @reach + 1
 
   span = 2 * @reach + 1

@@ -24,3 +24,10 @@ test "weights are symmetric, are from 0 to 1, and never miss a sample's own pixe
     expect weights.all(weight => 0.0 <= weight <= 1.0) and weights[kernel.reach] > 0.0
   }
 }
+
+// Where a curve meets zero, rounding could take a weight below it, and Kernel.new would panic.
+test "a radius that only just reaches a pixel's center gives no negative weight" {
+  distance = each(0.5, 1.5, 3.5, 15.5) + each(0.5, 1.5, 77.5, 127.5) / F64(phases)
+  kernel = Kernel.new(each(Filter.all), distance.nextafter(17.0))
+  expect kernel.table.all(weight => weight >= 0.0)
+}

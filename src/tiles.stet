@@ -1,6 +1,6 @@
 // One tile, from its first sample to its final pixels.
 
-import ./canvas { Canvas }
+import ./canvas { Canvas, is_picture_of }
 import ./filters { Kernel, Reach }
 import ./grid { Area }
 import ./noise { Estimate, Quality, Shortfall, find_shortfall }
@@ -28,6 +28,8 @@ pub type Tile {
   claim @canvas.sample_count == @pixels.sum(pixel => pixel.count)
   // **Enough samples.**
   claim @stage is :sampling or every pixel in @pixels { pixel.is_settled(@quality) }
+  // **No contamination.**
+  claim if @stage is :finished(colors) { is_picture_of(colors, @canvas.area) }
 
 pub fn Tile.new(area: Area, reach: Reach, quality: Quality) -> Tile {
   pixels = List.filled(area.pixel_count(), Estimate.new())
@@ -101,6 +103,7 @@ pub fn Tile.review(edit self) -> Shortfall? {
 
 pub fn Tile.finish(edit self, take colors: List<Color>) {
   require @stage is :waiting
+  proved require is_picture_of(colors, @area())
 
   @stage = :finished(colors)
 }
