@@ -2,7 +2,10 @@
 //
 // Evidence only ever grows, so the answer doesn't depend on the order in which samples arrive.
 
-import ./grid { Coordinate, Side }
+part proofs/outliers
+
+import ./grid { Side }
+import ./peaks { Peaks, is_raised, is_rising }
 import ./samples { Checked }
 
 // Each one costs 4 bytes for every pixel.
@@ -15,42 +18,100 @@ pub data Outliers { threshold: F64, ratio: F64, witnesses: WitnessCount }
   where threshold >= 0.0, "threshold must be 0 or more",
     ratio >= 1.0 and ratio.is_finite(), "ratio must be finite and at least 1"
 
-// For each pixel, the greatest brightnesses seen in and around it, in rising order. There's one
-// more than the witnesses that are needed, since the sample that's being judged has been recorded
-// too.
+// The rule itself, for a sample that's one of `seen`, and so is counted along with its witnesses.
+pub spec fn Outliers.believes(self, sample: Checked, seen: [Checked]) -> Bool {
+  level = F64(sample.color.brightness())
+  level <= @threshold or @backers(seen, sample.x.pixel, sample.y.pixel, level) > @witnesses
+}
+
+// How many samples in and around a pixel are bright enough to corroborate one at this level.
+pub spec fn Outliers.backers(self, seen: [Checked], x: Int, y: Int, level: F64) -> Int {
+  seen.count(other => is_around(other, x, y) and @backs(other.color.brightness(), level))
+}
+
+pub spec fn is_around(sample: Checked, x: Int, y: Int) -> Bool {
+  x - 1 <= sample.x.pixel <= x + 1 and y - 1 <= sample.y.pixel <= y + 1
+}
+
+spec fn Outliers.backs(self, brightness: F32, level: F64) -> Bool {
+  level <= F64(brightness) * @ratio
+}
+
+// For each pixel, the greatest brightnesses seen in and around it. There's one more than the
+// witnesses that are needed, since the sample that's being judged has been recorded too.
 pub type Evidence {
   pub readonly width: Side,
   pub readonly height: Side,
-  rule: Outliers,
-  peaks: List<F32>,
+  pub readonly rule: Outliers,
+  peaks: Peaks,
+  // Every sample that has been recorded.
+  pub readonly seen: ProofOnly<List<Checked>> = proof_only([]),
 }
-  claim @peaks.size == @width * @height * (@rule.witnesses + 1)
+  claim @peaks.width == @width and @peaks.height == @height and @peaks.depth == @rule.witnesses + 1
+  claim every y in 0..@height {
+    every x in 0..@width { @rule.sums_up(@peaks.at(x, y), @seen, x, y) }
+  }
+
+pub spec fn Evidence.believes(self, sample: Checked) -> Bool { @rule.believes(sample, @seen) }
 
 pub fn Evidence.new(width: Side, height: Side, rule: Outliers) -> Evidence {
-  Evidence {
-    width,
-    height,
-    rule,
-    peaks: List.filled(width * height * (rule.witnesses + 1), F32(0)),
-  }
-}
-
-fn Evidence.start_of(self, x: Coordinate, y: Coordinate) -> Int {
-  (y * @width + x) * (@rule.witnesses + 1)
+  Evidence { width, height, rule, peaks: Peaks.new(width, height, rule.witnesses + 1) }
 }
 
 // Returns false if this can't have corroborated any earlier sample.
 pub inline fn Evidence.record(edit self, sample: Checked) -> Bool {
-  brightness = sample.color.brightness()
-  if not @rule.is_evidence(brightness) { return false }
+  claim identical(@seen, old @seen + [sample])
+  claim every other: Checked {
+    if (old self).believes(other) { @believes(other) }
+  }
 
+  claim result or every other: Checked {
+    if other.x.pixel < @width and other.y.pixel < @height and @believes(other) {
+      (old self).believes(other)
+    }
+  }
+
+  spec before = self
+  brightness = sample.color.brightness()
+  is_news = @rule.is_evidence(brightness) and raise_around(edit @peaks, sample, @rule)
+  @seen = proof_only(@seen + [sample])
+  prove every y in 0..@height {
+    every x in 0..@width { @rule.sums_up(@peaks.at(x, y), @seen, x, y) }
+  } by {
+    still_sums_up(@rule, before.peaks.at(x, y), @peaks.at(x, y), before.seen, sample, x, y)
+  }
+
+  prove every other: Checked {
+    if not is_news and other.x.pixel < @width and other.y.pixel < @height and @believes(other) {
+      before.believes(other)
+    }
+  } by {
+    prove @supports(other)
+    prove before.supports(other)
+  }
+
+  is_news
+}
+
+inline fn raise_around(edit peaks: Peaks, sample: Checked, rule: Outliers) -> Bool {
+  proved require every y in 0..peaks.height {
+    every x in 0..peaks.width { is_rising(peaks.at(x, y)) }
+  }
+
+  claim is_raised_up_to(old peaks, sample, peaks, 0, peaks.height)
+  claim result or rule.sees_no_news(old peaks, peaks)
+
+  brightness = sample.color.brightness()
   var is_news = false
-  for y in max(sample.y.pixel - 1, 0)..min(sample.y.pixel + 2, @height) {
-    for x in max(sample.x.pixel - 1, 0)..min(sample.x.pixel + 2, @width) {
-      start = @start_of(x, y)
-      if brightness <= @peaks[start] { continue }
-      replace_lowest(edit @peaks[start..start + @rule.witnesses + 1], brightness)
-      if @rule.is_evidence(@peaks[start]) { is_news = true }
+  for y in max(sample.y.pixel - 1, 0)..min(sample.y.pixel + 2, peaks.height) {
+    invariant is_raised_up_to(old peaks, sample, peaks, 0, y)
+    invariant is_news or rule.sees_no_news(old peaks, peaks)
+
+    for x in max(sample.x.pixel - 1, 0)..min(sample.x.pixel + 2, peaks.width) {
+      invariant is_raised_up_to(old peaks, sample, peaks, x, y)
+      invariant is_news or rule.sees_no_news(old peaks, peaks)
+
+      if peaks.raise(x, y, brightness) and rule.is_evidence(peaks.lowest(x, y)) { is_news = true }
     }
   }
 
@@ -61,22 +122,13 @@ pub inline fn Evidence.record(edit self, sample: Checked) -> Bool {
 pub inline fn Evidence.supports(self, sample: Checked) -> Bool {
   require sample.x.pixel < @width, sample.y.pixel < @height
 
+  // **No lone fireflies.**
+  claim result == @believes(sample)
+
   brightness = F64(sample.color.brightness())
   brightness <= @rule.threshold
-    or brightness <= F64(@peaks[@start_of(sample.x.pixel, sample.y.pixel)]) * @rule.ratio
+    or brightness <= F64(@peaks.lowest(sample.x.pixel, sample.y.pixel)) * @rule.ratio
 }
 
 // Most samples are too dim to corroborate any that would be held.
 fn Outliers.is_evidence(self, brightness: F32) -> Bool { F64(brightness) * @ratio > @threshold }
-
-fn replace_lowest(edit rising: [F32], value: F32) {
-  require not rising.is_empty()
-
-  var at = 0
-  while at + 1 < rising.size and rising[at + 1] < value {
-    rising[at] = rising[at + 1]
-    at += 1
-  }
-
-  rising[at] = value
-}

@@ -12,7 +12,17 @@ pub data Sample { x: F64, y: F64, color: Color }
 pub fn Color.black() -> Color { Color { red: 0.0, green: 0.0, blue: 0.0 } }
 
 // The strongest channel. Luminance would overlook a bright blue outlier.
-pub fn Color.brightness(self) -> F32 { max(@red, max(@green, @blue)) }
+pub fn Color.brightness(self) -> F32 {
+  claim if @is_light() {
+    0.0 <= result <= F32.max_value()
+      and @red <= result
+      and @green <= result
+      and @blue <= result
+      and (result == @red or result == @green or result == @blue)
+  }
+
+  max(@red, max(@green, @blue))
+}
 
 pub spec fn Color.is_light(self) -> Bool {
   every channel in [@red, @green, @blue] { channel.is_finite() and channel >= 0.0 }

@@ -1,0 +1,89 @@
+// Why the few peaks that Evidence keeps give the same answers as counting every sample would.
+
+part of outliers
+
+// A pixel's nth highest peak backs a level just if at least n of the samples around it do.
+spec fn Outliers.sums_up(self, rising: [F32], seen: [Checked], x: Int, y: Int) -> Bool {
+  opaque
+
+  claim if result { is_rising(rising) }
+
+  is_rising(rising) and every level: F64 {
+    if level > @threshold {
+      every at, peak in rising {
+        @backs(peak, level) == (@backers(seen, x, y, level) >= rising.size - at)
+      }
+    }
+  }
+}
+
+spec fn is_raised_if(is_wanted: Bool, before: [F32], sample: Checked, after: [F32]) -> Bool {
+  if is_wanted {
+    is_raised(before, sample.color.brightness(), after)
+  } else {
+    identical(after, before)
+  }
+}
+
+// The pixels around the sample that come before (x, y) have been raised, and no others.
+spec fn is_raised_up_to(before: Peaks, sample: Checked, after: Peaks, x: Int, y: Int) -> Bool {
+  every v in 0..after.height {
+    every u in 0..after.width {
+      is_done = is_around(sample, u, v) and (v < y or (v == y and u < x))
+      is_raised_if(is_done, before.at(u, v), sample, after.at(u, v))
+    }
+  }
+}
+
+// No pixel's lowest peak has changed, unless it's still too dim to matter.
+spec fn Outliers.sees_no_news(self, before: Peaks, after: Peaks) -> Bool {
+  every y in 0..min(before.height, after.height) {
+    every x in 0..min(before.width, after.width) {
+      identical(after.at(x, y)[0], before.at(x, y)[0]) or not @is_evidence(after.at(x, y)[0])
+    }
+  }
+}
+
+proof fn brighter_backs_too(rule: Outliers, dim: F32, bright: F32, level: F64) {
+  claim if 0.0 <= dim <= bright <= F32.max_value() and rule.backs(dim, level) {
+    rule.backs(bright, level)
+  }
+}
+
+proof fn still_sums_up(
+  rule: Outliers,
+  before: [F32],
+  after: [F32],
+  seen: [Checked],
+  sample: Checked,
+  x: Int,
+  y: Int,
+) {
+  require rule.sums_up(before, seen, x, y)
+  require is_raised_if(
+    is_around(sample, x, y) and rule.is_evidence(sample.color.brightness()),
+    before,
+    sample,
+    after,
+  )
+
+  claim rule.sums_up(after, seen + [sample], x, y)
+
+  brightness = sample.color.brightness()
+  prove is_rising(after)
+  prove every level: F64 {
+    if level > rule.threshold {
+      every at, peak in after {
+        rule.backs(peak, level) == (rule.backers(seen + [sample], x, y, level) >= after.size - at)
+      }
+    }
+  } by {
+    prove every peak in before {
+      (if peak <= brightness and rule.backs(peak, level) { rule.backs(brightness, level) })
+        and (if brightness <= peak and rule.backs(brightness, level) { rule.backs(peak, level) })
+    } by {
+      brighter_backs_too(rule, peak, brightness, level)
+      brighter_backs_too(rule, brightness, peak, level)
+    }
+  }
+}
