@@ -93,6 +93,13 @@ pub type Film {
       }
     }
   }
+  // **No lone fireflies.** Each sample in the picture has its witnesses, if it needs any.
+  claim every tile in @tiles { tile.shows_only_believed(@evidence) }
+  // **No lone fireflies.** Between calls, none that has its witnesses is still held.
+  claim every method except [receive] {
+    if (old self).holds_only_doubted() { @holds_only_doubted() }
+  }
+  claim every method { identical(@evidence.rule, (old @evidence).rule) }
   // **Enough samples.** The minimum stays what the caller set.
   claim every method { identical(@quality, old @quality) }
   // **Final is final.**
@@ -111,9 +118,22 @@ spec fn keeps_progress(before: [Tile], after: [Tile]) -> Bool {
   }
 }
 
+spec fn Film.holds_only_doubted(self) -> Bool {
+  every tile in @tiles { tile.holds_only_doubted(@evidence) }
+}
+
+// A tile can only hold a corroborated sample if it's one of these, or next to one.
+spec fn Film.is_released_except_near(self, tiles_with_news: Set<Size>) -> Bool {
+  every index, tile in @tiles {
+    tile.holds_only_doubted(@evidence) or any news in tiles_with_news { @grid.touches(news, index) }
+  }
+}
+
 export fn Film.new(settings: Settings) -> Film {
   claim result.received == 0 and identical(result.quality, settings.quality)
   claim every tile in result.tiles { tile.is_sampling() }
+  claim result.holds_only_doubted() and result.evidence.seen.is_empty()
+  claim identical(result.evidence.rule, settings.outliers)
 
   kernel = Kernel.new(settings.filter, settings.filter_radius)
   grid = Grid { width: settings.width, height: settings.height, tile_size: settings.tile_size }
@@ -137,8 +157,16 @@ export fn Film.add(edit self, batch: [Sample]) -> Int {
 
   rejected_before = @rejected.total()
   var tiles_with_news = Set<Size>()
-  for sample in batch { @receive(sample, edit tiles_with_news) }
-  for index in tiles_with_news { @release_around(@tiles[index].area()) }
+  for at, sample in batch {
+    invariant @received == old @received + at
+    invariant @rejected.invalid
+      == old @rejected.invalid + batch[..at].count(done => not done.is_valid())
+    invariant if (old self).holds_only_doubted() { @is_released_except_near(tiles_with_news) }
+
+    @receive(sample, edit tiles_with_news)
+  }
+
+  @release_near(tiles_with_news)
   @rejected.total() - rejected_before
 }
 
@@ -152,6 +180,10 @@ inline fn Film.receive(edit self, sample: Sample, edit tiles_with_news: Set<Size
   claim (@rejected == old @rejected)
     == (sample.check(@grid.width, @grid.height) is :usable(good)
       and @tiles[@grid.tile_at(good.x.pixel, good.y.pixel)].is_sampling())
+
+  claim if (old self).is_released_except_near(old tiles_with_news) {
+    @is_released_except_near(tiles_with_news)
+  }
 
   @received += 1
   match sample.check(@grid.width, @grid.height) {
@@ -169,8 +201,37 @@ inline fn Film.receive(edit self, sample: Sample, edit tiles_with_news: Set<Size
   }
 }
 
+fn Film.release_near(edit self, tiles_with_news: Set<Size>) {
+  proved require every index in tiles_with_news { index < @tiles.size }
+
+  claim if (old self).is_released_except_near(tiles_with_news) { @holds_only_doubted() }
+
+  for index in tiles_with_news {
+    invariant every at, tile in old @tiles {
+      if tile.holds_only_doubted(@evidence) { @tiles[at].holds_only_doubted(@evidence) }
+    }
+
+    invariant every done in tiles_with_news {
+      _rest.has(done) or every at, tile in @tiles {
+        if @grid.touches(done, at) { tile.holds_only_doubted(@evidence) }
+      }
+    }
+
+    @release_around(index)
+  }
+}
+
 // A sample can corroborate one in the next pixel, which may be in another tile.
-fn Film.release_around(edit self, area: Area) {
+fn Film.release_around(edit self, center: Size) {
+  require center < @tiles.size
+
+  claim every index, tile in old @tiles {
+    if tile.holds_only_doubted(@evidence) or @grid.touches(center, index) {
+      @tiles[index].holds_only_doubted(@evidence)
+    }
+  }
+
+  area = @tiles[center].area()
   for index in @grid.tiles_near(area, 1) { @tiles[index].release(@evidence, @kernel) }
 }
 

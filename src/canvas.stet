@@ -34,7 +34,14 @@ pub type Canvas {
   pub readonly reach: Reach,
   pub readonly sample_count: Size = 0,
   sums: List<Sums>,
+  // Every sample that has been spread.
+  pub readonly samples: ProofOnly<List<Checked>> = proof_only([]),
 }
+  claim @samples.size == @sample_count
+  // No light gets in without a sample.
+  claim every method {
+    @sample_count > old @sample_count or identical(self, old self)
+  }
   claim @sums.size == (@area.width() + 2 * @reach) * (@area.height() + 2 * @reach)
   // **No contamination.**
   claim every pixel in @sums { fits_canvas(pixel) }
@@ -63,6 +70,7 @@ pub inline fn Canvas.spread(edit self, sample: Checked, kernel: Kernel) {
   }
 
   @sample_count += 1
+  @samples = proof_only(@samples + [sample])
 }
 
 inline fn add_square(

@@ -52,7 +52,11 @@ pub type Evidence {
     every x in 0..@width { @rule.sums_up(@peaks.at(x, y), @seen, x, y) }
   }
 
-pub spec fn Evidence.believes(self, sample: Checked) -> Bool { @rule.believes(sample, @seen) }
+pub spec fn Evidence.believes(self, sample: Checked) -> Bool {
+  opaque
+
+  @rule.believes(sample, @seen)
+}
 
 pub fn Evidence.new(width: Side, height: Side, rule: Outliers) -> Evidence {
   Evidence { width, height, rule, peaks: Peaks.new(width, height, rule.witnesses + 1) }
@@ -63,6 +67,11 @@ pub inline fn Evidence.record(edit self, sample: Checked) -> Bool {
   claim identical(@seen, old @seen + [sample])
   claim every other: Checked {
     if (old self).believes(other) { @believes(other) }
+  }
+
+  claim every other: Checked {
+    is_around(sample, other.x.pixel, other.y.pixel)
+      or @believes(other) == (old self).believes(other)
   }
 
   claim result or every other: Checked {

@@ -45,6 +45,14 @@ pub spec fn Tile.is_settled(self) -> Bool {
   every pixel in @pixels { pixel.is_settled(@quality) }
 }
 
+pub spec fn Tile.shows_only_believed(self, evidence: Evidence) -> Bool {
+  every sample in @canvas.samples { evidence.believes(sample) }
+}
+
+pub spec fn Tile.holds_only_doubted(self, evidence: Evidence) -> Bool {
+  every sample in @held { not evidence.believes(sample) }
+}
+
 // Accepts a sample if the evidence supports it, and otherwise holds it.
 pub inline fn Tile.offer(edit self, sample: Checked, evidence: Evidence, kernel: Kernel) {
   require @is_sampling(), @area().has(sample.x.pixel, sample.y.pixel), kernel.reach == @canvas.reach
@@ -55,9 +63,9 @@ pub inline fn Tile.offer(edit self, sample: Checked, evidence: Evidence, kernel:
 
   // **No lone fireflies.**
   claim if evidence.supports(sample) {
-    identical(@held, old @held)
+    identical(@held, old @held) and identical(@canvas.samples, (old @canvas).samples + [sample])
   } else {
-    identical(@canvas, old @canvas)
+    identical(@canvas, old @canvas) and identical(@held, old @held + [sample])
   }
 
   if evidence.supports(sample) {
@@ -79,6 +87,10 @@ pub fn Tile.release(edit self, evidence: Evidence, kernel: Kernel) {
 
   // **Final is final.**
   claim (old self).is_sampling() or identical(self, old self)
+
+  // **No lone fireflies.**
+  claim if (old self).shows_only_believed(evidence) { @shows_only_believed(evidence) }
+  claim @holds_only_doubted(evidence)
 
   if not @held.any(sample => evidence.supports(sample)) { return }
   for sample in replace(edit @held, []) { @offer(sample, evidence, kernel) }
