@@ -8,7 +8,7 @@ import ./src/filters { Filter, Kernel, Radius }
 import ./src/grid { Area, Grid, Side }
 import ./src/noise { Quality, Shortfall, find_shortfall }
 import ./src/outliers { Evidence, Outliers }
-import ./src/samples { Color, Sample }
+import ./src/samples { Checked, Color, Sample }
 import ./src/tiles { Tile }
 
 pub data Settings {
@@ -85,6 +85,11 @@ pub type Film {
   }
   // **Counted once.**
   claim @received == @tiles.sum(tile => tile.kept()) + @rejected.total()
+  claim every tile in @tiles { tile.accounts_for(@evidence.seen) }
+  // **No contamination.**
+  claim every method {
+    every index, tile in old @tiles { @tiles[index].only_changed_by_accepting(tile) }
+  }
   // **No seams.** No tile that still takes samples is within reach of a finished one.
   claim every tile in @tiles {
     every other in @tiles {
@@ -155,12 +160,18 @@ export fn Film.add(edit self, batch: [Sample]) -> Int {
   claim @received == old @received + batch.size
   claim @rejected.invalid == old @rejected.invalid + batch.count(sample => not sample.is_valid())
 
+  // **No contamination.** Tiles only have samples from `seen`, and just the good ones get there.
+  claim identical(@evidence.seen, (old @evidence).seen + (old self).admitted(batch))
+  claim result == batch.size - (old self).admitted(batch).size
+
   rejected_before = @rejected.total()
   var tiles_with_news = Set<Size>()
   for at, sample in batch {
     invariant @received == old @received + at
     invariant @rejected.invalid
       == old @rejected.invalid + batch[..at].count(done => not done.is_valid())
+    invariant identical(@evidence.seen, (old @evidence).seen + (old self).admitted(batch[..at]))
+    invariant @rejected.total() - rejected_before == at - (old self).admitted(batch[..at]).size
     invariant if (old self).holds_only_doubted() { @is_released_except_near(tiles_with_news) }
 
     @receive(sample, edit tiles_with_news)
@@ -168,6 +179,17 @@ export fn Film.add(edit self, batch: [Sample]) -> Int {
 
   @release_near(tiles_with_news)
   @rejected.total() - rejected_before
+}
+
+// The samples that are valid, are inside the picture and fall in a tile that's still sampling.
+spec fn Film.admitted(self, batch: [Sample]) -> [Checked] {
+  last = batch.last() else return []
+  @admitted(batch[..batch.size - 1]) + @admitted_of(last)
+}
+
+spec fn Film.admitted_of(self, sample: Sample) -> [Checked] {
+  :usable(good) = sample.check(@grid.width, @grid.height) else return []
+  if @tiles[@grid.tile_at(good.x.pixel, good.y.pixel)].is_sampling() { [good] } else { [] }
 }
 
 inline fn Film.receive(edit self, sample: Sample, edit tiles_with_news: Set<Size>) {
@@ -181,6 +203,8 @@ inline fn Film.receive(edit self, sample: Sample, edit tiles_with_news: Set<Size
     == (sample.check(@grid.width, @grid.height) is :usable(good)
       and @tiles[@grid.tile_at(good.x.pixel, good.y.pixel)].is_sampling())
 
+  claim identical(@evidence.seen, (old @evidence).seen + (old self).admitted_of(sample))
+  claim @rejected.total() == (old @rejected).total() + 1 - (old self).admitted_of(sample).size
   claim if (old self).is_released_except_near(old tiles_with_news) {
     @is_released_except_near(tiles_with_news)
   }

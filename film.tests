@@ -13,6 +13,48 @@ test "bad samples are counted, and leave the picture as the good ones make it" {
   expect mixed.tally().rejected == Rejections { invalid: 3, outside: 1 }
 }
 
+type Spoiled = x | y | red | green | blue
+
+fn spoil(sample: Sample, part: Spoiled) -> Sample {
+  var bad = sample
+  match part {
+    :x => bad.x = F64.nan()
+    :y => bad.y = F64.infinity()
+    :red => bad.color.red = F32.nan()
+    :green => bad.color.green = F32.infinity()
+    :blue => bad.color.blue = -1.0
+  }
+
+  bad
+}
+
+test "invalid samples anywhere in a batch change nothing but the counts" (
+  drawn: [(u8, u8, u8, Spoiled?)],
+) {
+  var all = List<Sample>(), good = List<Sample>()
+  for (x, y, level, spoiled) in drawn {
+    sample = at(F64(x % 24) / 4.0, F64(y % 8) / 4.0, F32(level))
+    if spoiled is some(part) {
+      all.push(spoil(sample, part))
+    } else {
+      all.push(sample)
+      good.push(sample)
+    }
+  }
+
+  var clean = strip(), mixed = strip()
+  expect clean.add(good) == 0 and mixed.add(all) == all.size - good.size
+  expect mixed.preview() == clean.preview() and mixed.tally().held == clean.tally().held
+
+  // A review only shows a tile's noise once each pixel has two samples.
+  for tile in 0..3 {
+    clean.cover(tile, [0.0, 1.0])
+    mixed.cover(tile, [0.0, 1.0])
+  }
+
+  expect mixed.review() == clean.review()
+}
+
 test "a new film is black" {
   expect Film.new(default_settings(3, 2)).preview() == [gray(0.0); 6]
 }

@@ -49,6 +49,11 @@ pub type Checked { pub readonly x: Place, pub readonly y: Place, pub readonly co
   // **No contamination.**
   claim @color.is_light()
 
+// How many times a sample is in a list.
+pub spec fn Checked.copies_in(self, list: [Checked]) -> Int {
+  list.count(other => identical(other, self))
+}
+
 pub type Verdict = usable(Checked) | invalid | outside
 
 pub inline fn Sample.check(self, width: Side, height: Side) -> Verdict {

@@ -23,6 +23,7 @@ pub type Tile {
   claim @pixels.size == @canvas.area.pixel_count()
   claim @known_shortfall is none or identical(@known_shortfall, find_shortfall(@pixels, @quality))
   claim every sample in @held { @canvas.area.has(sample.x.pixel, sample.y.pixel) }
+  claim every sample in @canvas.samples { @canvas.area.has(sample.x.pixel, sample.y.pixel) }
   claim @stage is :sampling or @held.is_empty()
   // **Counted once.** Each sample on the canvas counts toward one pixel.
   claim @canvas.sample_count == @pixels.sum(pixel => pixel.count)
@@ -30,6 +31,8 @@ pub type Tile {
   claim @stage is :sampling or every pixel in @pixels { pixel.is_settled(@quality) }
   // **No contamination.**
   claim if @stage is :finished(colors) { is_picture_of(colors, @canvas.area) }
+  // **No contamination.** Its light and its noise only change when it accepts a sample.
+  claim every method { @only_changed_by_accepting(old self) }
 
 pub fn Tile.new(area: Area, reach: Reach, quality: Quality) -> Tile {
   pixels = List.filled(area.pixel_count(), Estimate.new())
@@ -43,6 +46,29 @@ pub spec fn Tile.is_finished(self) -> Bool { @stage is :finished(_) }
 
 pub spec fn Tile.is_settled(self) -> Bool {
   every pixel in @pixels { pixel.is_settled(@quality) }
+}
+
+pub spec fn Tile.only_changed_by_accepting(self, before: Tile) -> Bool {
+  @canvas.sample_count > before.canvas.sample_count
+    or (identical(@canvas, before.canvas) and identical(@pixels, before.pixels))
+}
+
+// How many times the tile has a sample, accepted or held.
+pub spec fn Tile.copies_of(self, sample: Checked) -> Int {
+  sample.copies_in(@canvas.samples) + sample.copies_in(@held)
+}
+
+// It has no sample more often than that arrived. Until it closes, it has all that fell in it.
+pub spec fn Tile.accounts_for(self, arrived: [Checked]) -> Bool {
+  opaque
+
+  every sample: Checked {
+    if @is_sampling() and @area().has(sample.x.pixel, sample.y.pixel) {
+      @copies_of(sample) == sample.copies_in(arrived)
+    } else {
+      @copies_of(sample) <= sample.copies_in(arrived)
+    }
+  }
 }
 
 pub spec fn Tile.shows_only_believed(self, evidence: Evidence) -> Bool {
@@ -60,6 +86,9 @@ pub inline fn Tile.offer(edit self, sample: Checked, evidence: Evidence, kernel:
 
   // **Counted once.**
   claim @kept() == (old self).kept() + 1
+  claim every other: Checked {
+    @copies_of(other) == (old self).copies_of(other) + other.copies_in([sample])
+  }
 
   // **No lone fireflies.**
   claim if evidence.supports(sample) {
@@ -84,6 +113,7 @@ pub fn Tile.release(edit self, evidence: Evidence, kernel: Kernel) {
 
   // **Counted once.**
   claim @kept() == (old self).kept()
+  claim every sample: Checked { @copies_of(sample) == (old self).copies_of(sample) }
 
   // **Final is final.**
   claim (old self).is_sampling() or identical(self, old self)
