@@ -377,6 +377,12 @@ export fn Film.final_tile(self, tile: Int) -> FinalTile? {
     every pixel in @tiles[tile].pixels { pixel.count >= @quality.min_samples }
   }
 
+  claim if result is some(given) {
+    every index in 0..given.area.pixel_count() {
+      @tiles[tile].canvas.samples_in(index) >= @quality.min_samples
+    }
+  }
+
   // **No contamination.**
   claim if result is some(given) { is_picture_of(given.pixels, given.area) }
 

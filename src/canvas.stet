@@ -53,6 +53,13 @@ pub fn Canvas.new(area: Area, reach: Reach) -> Canvas {
 
 fn Canvas.stride(self) -> Int { @area.width() + 2 * @reach }
 
+// How many of the samples fell in one of the area's pixels, which are numbered row by row.
+pub spec fn Canvas.samples_in(self, index: Int) -> Int {
+  x = @area.left + index % @area.width()
+  y = @area.top + index / @area.width()
+  @samples.count(sample => sample.x.pixel == x and sample.y.pixel == y)
+}
+
 pub inline fn Canvas.spread(edit self, sample: Checked, kernel: Kernel) {
   require @area.has(sample.x.pixel, sample.y.pixel), kernel.reach == @reach
 

@@ -59,6 +59,13 @@ pub fn Grid.tile_at(self, x: Coordinate, y: Coordinate) -> Size {
   y / @tile_size * @columns() + x / @tile_size
 }
 
+// **Counted once.** No pixel is in two tiles.
+pub proof fn tiles_are_apart(grid: Grid, tile: Size, x: Coordinate, y: Coordinate) {
+  require tile < grid.tile_count(), grid.area(tile).has(x, y)
+
+  claim tile == grid.tile_at(x, y)
+}
+
 // Whether two tiles are the same, or meet at an edge or a corner.
 pub spec fn Grid.touches(self, tile: Int, other: Int) -> Bool {
   opaque

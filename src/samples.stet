@@ -1,6 +1,6 @@
 // The samples that a renderer pushes, and the check that each has to pass before it's used.
 
-import ./grid { Coordinate, Side }
+import ./grid { Coordinate, Side, max_side }
 
 // Linear light.
 pub data Color { red: F32, green: F32, blue: F32 }
@@ -44,6 +44,10 @@ pub type Phase = Int where 0 <= it < phases
 // A position along one axis.
 pub data Place { pixel: Coordinate, phase: Phase }
 
+spec fn Place.is_in_pixel_of(self, position: F64) -> Bool {
+  F64(@pixel) <= position < F64(@pixel + 1)
+}
+
 // A valid sample inside the picture. Only `check` makes one, and pixels take nothing else.
 pub type Checked { pub readonly x: Place, pub readonly y: Place, pub readonly color: Color }
   // **No contamination.**
@@ -64,6 +68,10 @@ pub inline fn Sample.check(self, width: Side, height: Side) -> Verdict {
     checked.x.pixel < width and checked.y.pixel < height and identical(checked.color, @color)
   }
 
+  claim if result is :usable(checked) {
+    checked.x.is_in_pixel_of(@x) and checked.y.is_in_pixel_of(@y)
+  }
+
   if not (is_amount(@color.red) and is_amount(@color.green) and is_amount(@color.blue)) {
     return :invalid
   }
@@ -78,6 +86,8 @@ pub inline fn Sample.check(self, width: Side, height: Side) -> Verdict {
 fn is_amount(channel: F32) -> Bool { 0.0 <= channel <= F32.max_value() }
 
 inline fn place_of(position: F64) -> Place {
+  claim if 0.0 <= position <= F64(max_side) { result.is_in_pixel_of(position) }
+
   pixel = position.to_int() else panic("the position is inside the picture")
   steps = (position * F64(phases)).to_int() else panic("the position is inside the picture")
   Place { pixel, phase: steps.floor_mod(phases) }

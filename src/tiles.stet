@@ -27,7 +27,8 @@ pub type Tile {
   claim @stage is :sampling or @held.is_empty()
   // **Counted once.** Each sample on the canvas counts toward one pixel.
   claim @canvas.sample_count == @pixels.sum(pixel => pixel.count)
-  // **Enough samples.**
+  // **Enough samples.** A pixel's count is that of the accepted samples that fell in it.
+  claim every index, pixel in @pixels { pixel.count == @canvas.samples_in(index) }
   claim @stage is :sampling or every pixel in @pixels { pixel.is_settled(@quality) }
   // **No contamination.**
   claim if @stage is :finished(colors) { is_picture_of(colors, @canvas.area) }
