@@ -104,13 +104,18 @@ pub type Film {
   claim every method except [receive] {
     if (old self).holds_only_doubted() { @holds_only_doubted() }
   }
-  claim every method { identical(@evidence.rule, (old @evidence).rule) }
   // **Enough samples.** The minimum stays what the caller set.
   claim every method { identical(@quality, old @quality) }
+  // So do the other settings.
+  claim every method {
+    @grid == old @grid
+      and identical(@kernel, old @kernel)
+      and identical(@evidence.rule, (old @evidence).rule)
+  }
   // **Final is final.**
   claim every method { keeps_progress(old @tiles, @tiles) }
   // Only a review closes or finishes a tile.
-  claim every method except [review, find_work, finish_tiles] {
+  claim every method except [review, find_work, finish_tiles, finish_if_ready] {
     every index, tile in old @tiles { identical(@tiles[index].stage, tile.stage) }
   }
 
@@ -139,6 +144,8 @@ export fn Film.new(settings: Settings) -> Film {
   claim every tile in result.tiles { tile.is_sampling() }
   claim result.holds_only_doubted() and result.evidence.seen.is_empty()
   claim identical(result.evidence.rule, settings.outliers)
+  claim result.grid.width == settings.width and result.grid.height == settings.height
+  claim settings.filter_radius - 0.5 <= F64(result.kernel.reach)
 
   kernel = Kernel.new(settings.filter, settings.filter_radius)
   grid = Grid { width: settings.width, height: settings.height, tile_size: settings.tile_size }
@@ -270,9 +277,22 @@ export fn Film.review(edit self) -> Review {
   claim every item in result.work { item.describes(@tiles) }
   claim lists_no_tile_twice(result.work)
   claim lists_newly_finished(result.finished, old @tiles, @tiles)
+  claim every tile in @tiles { tile.is_finished() or @can_still_light(tile.area()) }
+
+  // A review adds no light and no evidence.
+  claim identical(@evidence, old @evidence)
+  claim every index, tile in old @tiles { identical(@tiles[index].canvas, tile.canvas) }
 
   work = @find_work()
   Review { work, finished: @finish_tiles() }
+}
+
+spec fn Film.can_still_light(self, area: Area) -> Bool {
+  opaque
+
+  any tile in @tiles {
+    tile.is_sampling() and area.is_near(tile.area(), @kernel.reach)
+  }
 }
 
 spec fn is_listed(work: [Work], tile: Int) -> Bool {
@@ -340,6 +360,7 @@ fn Film.find_work(edit self) -> List<Work> {
 
 fn Film.finish_tiles(edit self) -> List<Size> {
   claim lists_newly_finished(result, old @tiles, @tiles)
+  claim every tile in @tiles { tile.is_finished() or @can_still_light(tile.area()) }
   claim every index, tile in old @tiles {
     @tiles[index].is_sampling() == tile.is_sampling()
       and identical(@tiles[index].pixels, tile.pixels)
@@ -356,16 +377,39 @@ fn Film.finish_tiles(edit self) -> List<Size> {
       finished.has(at) == (tile.is_finished() and not (old @tiles)[at].is_finished())
     }
 
-    if @tiles[index].stage is not :waiting { continue }
-    area = @tiles[index].area()
-    if @grid.tiles_near(area, @kernel.reach).any(near => @tiles[near].is_sampling()) { continue }
+    invariant every at in index..@tiles.size { identical(@tiles[at], (old @tiles)[at]) }
+    invariant every at in 0..index {
+      @tiles[at].is_finished() or @can_still_light(@tiles[at].area())
+    }
 
-    colors = @develop(area)
-    @tiles[index].finish(colors)
-    finished.push(index)
+    if @finish_if_ready(index) { finished.push(index) }
   }
 
   finished
+}
+
+// Returns true if this finished the tile.
+fn Film.finish_if_ready(edit self, index: Size) -> Bool {
+  require index < @tiles.size
+
+  spec before = (old @tiles)[index]
+  claim result == (not before.is_finished() and not (old self).can_still_light(before.area()))
+  claim if result {
+    @tiles[index].is_finished() and before.stage is :waiting
+  } else {
+    identical(self, old self)
+  }
+
+  claim every at, tile in old @tiles { at == index or identical(@tiles[at], tile) }
+  claim every area: Area { @can_still_light(area) == (old self).can_still_light(area) }
+
+  if @tiles[index].stage is not :waiting { return false }
+  area = @tiles[index].area()
+  if @grid.tiles_near(area, @kernel.reach).any(near => @tiles[near].is_sampling()) { return false }
+
+  colors = @develop(area)
+  @tiles[index].finish(colors)
+  true
 }
 
 // Returns none if the tile isn't finished, or if there's no such tile.

@@ -41,6 +41,9 @@ pub type Kernel { pub readonly reach: Reach, table: List<Weight> }
   claim @table.size == phases * (2 * @reach + 1)
 
 pub fn Kernel.new(filter: Filter, radius: Radius) -> Kernel {
+  // **No seams.** The center of a pixel that's out of reach is at least `reach` + 0.5 away.
+  claim radius - 0.5 <= F64(result.reach)
+
   reach = (radius - 0.5).ceil().to_int(0, 16) else panic("a radius is from 0.5 to 16")
   span = 2 * reach + 1
   table = List.filled_by(phases * span, at => {

@@ -76,6 +76,10 @@ pub spec fn Grid.touches(self, tile: Int, other: Int) -> Bool {
 // The tiles that have a pixel in `area`, or within `margin` pixels of it.
 pub fn Grid.tiles_near(self, area: Area, margin: Coordinate) -> List<Size> {
   claim every tile in result { tile < @tile_count() }
+  claim if area.right <= @width and area.bottom <= @height {
+    every tile in result { area.is_near(@area(tile), margin) }
+  }
+
   claim every tile in 0..@tile_count() {
     if area.is_near(@area(tile), margin) { result.has(tile) }
   }
