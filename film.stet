@@ -373,11 +373,14 @@ fn Film.finish_tiles(edit self) -> List<Size> {
   var finished = List<Size>()
   for index in 0..@tiles.size {
     invariant is_rising(finished) and every done in finished { done < index }
+    invariant every at in index..@tiles.size { identical(@tiles[at], (old @tiles)[at]) }
+
+    // The list has just the tiles that this loop has finished.
     invariant every at, tile in @tiles {
       finished.has(at) == (tile.is_finished() and not (old @tiles)[at].is_finished())
     }
 
-    invariant every at in index..@tiles.size { identical(@tiles[at], (old @tiles)[at]) }
+    // One pass is enough, since finishing a tile doesn't free another.
     invariant every at in 0..index {
       @tiles[at].is_finished() or @can_still_light(@tiles[at].area())
     }

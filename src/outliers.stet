@@ -113,9 +113,6 @@ inline fn raise_around(edit peaks: Peaks, sample: Checked, rule: Outliers) -> Bo
   brightness = sample.color.brightness()
   var is_news = false
   for y in max(sample.y.pixel - 1, 0)..min(sample.y.pixel + 2, peaks.height) {
-    invariant is_raised_up_to(old peaks, sample, peaks, 0, y)
-    invariant is_news or rule.sees_no_news(old peaks, peaks)
-
     for x in max(sample.x.pixel - 1, 0)..min(sample.x.pixel + 2, peaks.width) {
       invariant is_raised_up_to(old peaks, sample, peaks, x, y)
       invariant is_news or rule.sees_no_news(old peaks, peaks)

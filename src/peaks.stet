@@ -88,7 +88,7 @@ fn replace_lowest(edit rising: [F32], value: F32) {
 
   var at = 0
   while at + 1 < rising.size and rising[at + 1] < value {
-    invariant every i in 0..at + 1 { (old rising)[i] < value }
+    // The values before `at` have moved down one place.
     invariant every i, peak in rising {
       identical(peak, (old rising)[if i < at { i + 1 } else { i }])
     }

@@ -70,7 +70,6 @@ proof fn still_sums_up(
   claim rule.sums_up(after, seen + [sample], x, y)
 
   brightness = sample.color.brightness()
-  prove is_rising(after)
   prove every level: F64 {
     if level > rule.threshold {
       every at, peak in after {
