@@ -3,7 +3,7 @@
 ## Open questions
 SPEC.md is a short brief. These are the readings that the library follows until the owner says otherwise.
 
-- **Is the minimum sample count for a tile, or for each of its pixels?** For each pixel, and only accepted samples count, so that a finished tile has no holes. A pixel that only ever gets invalid samples therefore keeps its tile on the work list.
+- **Is the minimum sample count for a tile, or for each of its pixels?** For each pixel, and only accepted samples count, so that a finished tile has no holes. A pixel that only ever gets invalid samples therefore keeps its tile on the work list, and a renderer needs its own limit on passes.
 - **Is a negative color an invalid number?** Yes. A spectral renderer has to bring its colors into gamut before it pushes them.
 - **What becomes of a held sample that's never corroborated?** It's rejected when its tile stops taking samples, and doesn't keep the tile open. That loses a little light, as any removal of outliers does.
 - **May a tile finish while it's still noisy?** Only if each noisy pixel has reached a maximum sample count that the caller sets.

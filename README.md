@@ -91,12 +91,19 @@ The defaults suit a scene in which white is about 1.
 With the defaults, a sample takes 20 to 40 ns on one server core when batches go tile by tile. A film takes about 105 bytes a pixel, which is 0.9 GB at 4K, where a preview or a review of every tile takes about 0.3 s.
 
 ## What's proved
-- **Counted once.** Accepted, held and rejected samples always add up to the number pushed. A valid sample inside the picture is only rejected on arrival if its tile has left the work list.
-- **No contamination.** A sample with a NaN, an infinity or a negative channel is counted as invalid, and changes no pixel, noise estimate or evidence for other samples. That valid samples always average to a finite color is only tested.
-- **Enough samples.** Each pixel of a final tile has at least `min_samples` accepted samples.
-- **Final is final.** Once `final_tile` gives a tile, it gives the same one after any later call.
-- **No seams.** A tile isn't finished while one within the filter's reach still takes samples. That the reach matches the radius, and that neighbors' light is blended correctly, is only tested.
-- A tile is on the work list exactly when one of its pixels needs more samples, and if the list is empty, every tile is finished. The measure of noise is only tested.
+These hold for all settings and any series of calls. The proofs cover the Stet library, and not the C++ class over it.
+
+- **Counted once.** Accepted, held and rejected samples always add up to the number pushed. `add` rejects just the samples that are invalid, are outside the picture or fall in a tile that has left the work list, and returns how many those were. Each other sample is in its own tile exactly once, accepted or held, for as long as that tile takes samples. Whether a valid sample's rejection is counted as outside, late or uncorroborated is only tested.
+- **No contamination.** `add` counts a sample with a NaN, an infinity or a negative channel as invalid, and never accepts it, holds it or takes it as a witness. A tile's light and noise only change when it accepts a sample. Every channel of a preview or a final tile is finite and not negative. That a batch gives exactly the same picture with and without its invalid samples is only tested.
+- **Enough samples.** At least `min_samples` accepted samples fell in each pixel of a final tile.
+- **Final is final.** Once `final_tile` gives a tile, it gives the same one after any later call. That previews show those same pixels is only tested.
+- **No seams.** After a review, a tile is finished exactly when none within the filter's reach still takes samples, and that reach covers `filter_radius`. That it's no wider than it needs to be, and that neighbors' light is blended correctly, is only tested.
+- **No lone fireflies.** Every accepted sample that's brighter than the threshold has its witnesses among the samples that `add` let in. No sample is still held when a call returns if it has them, in whichever tile, or needs none.
+- **Reviews.** `finished` lists just the tiles that this review finished, each once and by rising number, and no other call finishes one. A tile is on the work list exactly when one of its pixels needs more samples. It's there once, with its own area and an up-to-date shortfall, and if the list is empty, every tile is finished. The measure of noise, the numbers in a shortfall and the list's order are only tested.
 - No index or sum goes out of range, short of 2^56 samples.
 
-Filter weights, previews, the order of the work list and which bright samples are corroborated are only tested, by examples and against a slow model (tests/model.tests). test/hosts.sh tests the C++ class, with four threads at once, too little memory and a 4K frame. Settings are checked at run time.
+No proof says which color a pixel gets. That, and the rest of what's only tested above, is checked by examples, by generated batches and against a slow model (tests/model.tests). The model renders small pictures to their end, with every filter, tiles of up to 32 pixels and radii of up to 16.
+
+test/hosts.sh tests the C++ class, with four threads at once, too little memory and a 4K frame. It also runs the demo, and the example above, both as written and with a pixel that only gets NaNs.
+
+Two things are checked at run time, as a film is made: the settings, and that each of the filter's weights is from 0 to 1, which the proof of finite pixels relies on.
