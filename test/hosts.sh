@@ -13,6 +13,8 @@ build() {
 
 build hosts/cpp/film_test.cpp
 $out/film_test
+build hosts/cpp/memory_test.cpp
+$out/memory_test
 
 # Nothing in the demo's scene is black, so a zero byte would be a pixel that was never finished.
 build hosts/cpp/demo.cpp

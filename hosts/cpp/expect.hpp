@@ -11,3 +11,13 @@
       std::abort();                                                                  \
     }                                                                                \
   } while (false)
+
+template <class Error, class Action>
+bool throws(Action action) {
+  try {
+    action();
+  } catch (const Error &) {
+    return true;
+  }
+  return false;
+}

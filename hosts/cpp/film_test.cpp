@@ -12,16 +12,6 @@
 
 namespace {
 
-template <class Error, class Action>
-bool throws(Action action) {
-  try {
-    action();
-  } catch (const Error &) {
-    return true;
-  }
-  return false;
-}
-
 void bad_samples_are_counted_and_left_out() {
   film::Film film(film::default_settings(4, 1));
   EXPECT(film.add(nullptr, 0) == 0);
