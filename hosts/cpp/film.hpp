@@ -91,7 +91,12 @@ class Film {
     auto found = edit<film_Review>(film_try_Film_review);
     auto drop = [this](film_Review *review) { film_try_drop_Review(&heap_, review); };
     std::unique_ptr<film_Review, decltype(drop)> owner(&found, drop);
-    return {detail::to_vector(found.work), detail::to_vector(found.finished)};
+
+    // No later review lists these tiles, so the film can't go on unless the caller gets them.
+    is_lost_ = true;
+    Review review{detail::to_vector(found.work), detail::to_vector(found.finished)};
+    is_lost_ = false;
+    return review;
   }
 
   // Returns nothing if the tile isn't finished, or if there's no such tile.
