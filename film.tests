@@ -79,6 +79,31 @@ test "a ramp has no seam where one tile has far more samples than the next" {
   }
 }
 
+// Two tiles of 16 by 1 pixels, one black and one white, with this many samples in each pixel.
+fn step_edge(count_at: fn(Int) -> Int) -> Film {
+  var film = Film.new(Settings { ..default_settings(32, 1), tile_size: 16 })
+  for pixel in 0..32 {
+    count = count_at(pixel)
+    positions = List.filled_by(count, i => F64(pixel) + (F64(i) + 0.5) / F64(count))
+    _ = film.add(positions.map(x => at(x, 0.5, F32(pixel / 16))))
+  }
+
+  film
+}
+
+// The default filter has 15% of its weight beyond each edge of a pixel.
+test "a tile that has only just been started leaves no seam in a preview" {
+  picture = step_edge(pixel => if pixel <= 16 { 16 } else { 0 }).preview()
+  expect picture[15].red.is_near(0.15, 0.005) and picture[16].red.is_near(0.85, 0.005)
+}
+
+test "extra samples in the middle of a tile leave no seam at its edge" {
+  var film = step_edge(pixel => if pixel is 22..=25 { 1024 } else { 16 })
+  expect film.review().finished == [0, 1]
+  expect film.final_tile(0) is some(black) and black.pixels[15].red.is_near(0.15, 0.005)
+  expect film.final_tile(1) is some(white) and white.pixels[0].red.is_near(0.85, 0.005)
+}
+
 // A row of three tiles, of 2 by 2 pixels each.
 fn strip(filter_radius: Radius = 1.5) -> Film {
   quality = Quality { min_samples: 2, max_samples: 6, noise_target: 0.1, dark_level: 0.1 }
