@@ -104,6 +104,34 @@ test "extra samples in the middle of a tile leave no seam at its edge" {
   expect film.final_tile(1) is some(white) and white.pixels[0].red.is_near(0.85, 0.005)
 }
 
+test "neither samples out of its reach nor a tile's density change a pixel" (
+  drawn: [(u8, u8, u8)],
+  pixel: (u8, u8),
+  tile_size: u8,
+  filter: Filter,
+) {
+  settings = Settings {
+    ..default_settings(8, 8),
+    tile_size: 1 + tile_size % 5,
+    filter,
+    filter_radius: each(1.0, 1.5, 3.0),
+  }
+
+  (column, row) = (Int(pixel.0 % 8), Int(pixel.1 % 8))
+  var plain = Film.new(settings), crowded = Film.new(settings)
+  for (x, y, level) in drawn {
+    sample = at((F64(x) + 0.5) / 32.0, (F64(y) + 0.5) / 32.0, F32(level) / 255.0)
+    distance = max((sample.x - F64(column) - 0.5).abs(), (sample.y - F64(row) - 0.5).abs())
+    if distance < settings.filter_radius { _ = plain.add([sample]) }
+
+    tile = crowded.grid.tile_at(x / 32, y / 32)
+    _ = crowded.add(List.filled(1 + tile % 7, sample))
+  }
+
+  index = row * 8 + column
+  expect crowded.preview()[index].red.is_near(plain.preview()[index].red, 1e-6)
+}
+
 // A row of three tiles, of 2 by 2 pixels each.
 fn strip(filter_radius: Radius = 1.5) -> Film {
   quality = Quality { min_samples: 2, max_samples: 6, noise_target: 0.1, dark_level: 0.1 }
