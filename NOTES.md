@@ -21,7 +21,7 @@ SPEC.md is a short brief. These are the readings that the library follows until 
 - A sample for a tile that has left the work list is rejected as late. It lights no neighbor, and corroborates nothing.
 - The picture includes its top and left edges, and not the other two. A sample outside it is rejected, even if the filter would reach in. One that's both invalid and outside counts as invalid.
 - Positions are rounded to 1/256 of a pixel for weighting.
-- Along an edge, each tile's samples are weighted by the inverse of its samples per pixel.
+- Along an edge, each tile counts by how much of the pixel's filter lies over it, however many samples it has. A tile with no sample that lights the pixel is left out.
 - A held sample is accepted by the end of the batch that corroborates it. Until then it counts toward neither its pixel's minimum nor its noise.
 - A witness may be accepted, held or since rejected as uncorroborated, and may be in another tile.
 - A pixel with one sample has infinite noise, so it needs a second unless `max_samples` is 1.

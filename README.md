@@ -67,7 +67,7 @@ int main() {
 | `preview()` | Gives the whole picture as it stands. |
 | `tally()` | Counts the samples that are accepted, held, or rejected as invalid, outside, late or uncorroborated. |
 
-Colors are linear, positions are in pixels from the top left, and pixels come row by row. Tiles may get very different numbers of samples, but spread each tile's evenly over it.
+Colors are linear, positions are in pixels from the top left, and pixels come row by row. Tiles may get very different numbers of samples. Within a tile, a pixel leans toward a neighbor that has more samples than it does, so spread them evenly.
 
 [film.hpp](hosts/cpp/film.hpp) lets threads share a Film, and throws on a bad setting or a lack of memory. The generated film.h under it is plain C.
 

@@ -480,7 +480,7 @@ fn Film.develop(self, area: Area) -> List<Color> {
   claim is_picture_of(result, area)
 
   var blend = Blend.new(area)
-  for index in @grid.tiles_near(area, @kernel.reach) { blend.add(@tiles[index].canvas) }
+  for index in @grid.tiles_near(area, @kernel.reach) { blend.add(@tiles[index].canvas, @kernel) }
   blend.colors()
 }
 

@@ -2,7 +2,8 @@
 //
 // Tiles don't add into one shared picture, because they get different numbers of samples. A tile
 // with 1,000 for each pixel would swamp the edge of a neighbor with 16, and leave a seam. So each
-// canvas is divided by its own density of samples when they're put together.
+// canvas gives a pixel the average of its own samples, and those averages are mixed by how much of
+// the pixel's filter lies over each tile.
 
 import ./filters { Kernel, Reach, Weight }
 import ./grid { Area }
@@ -11,6 +12,12 @@ import ./samples { Checked, Color }
 // The weighted sums of red, green and blue, and the sum of the weights. No number of F32 samples
 // can overflow an F64.
 type Sums = [F64; 4]
+
+inline fn sums_of(color: Color) -> Sums {
+  claim if color.is_light() { is_one_sample(result) }
+
+  [F64(color.red), F64(color.green), F64(color.blue), 1.0]
+}
 
 spec fn is_within(sums: Sums, most_light: F64, most_weight: F64) -> Bool {
   [red, green, blue, weight] = sums
@@ -24,9 +31,6 @@ spec fn is_one_sample(sums: Sums) -> Bool { is_within(sums, 3.5e38, 1.0) }
 
 // A sum stops growing once what's added is under 2^-54 of it, so these hold for any sample count.
 spec fn fits_canvas(sums: Sums) -> Bool { is_within(sums, 1e56, 1e17) }
-
-// The light's limit is past the prover's range, but a finite weight is enough to rule out a NaN.
-spec fn fits_blend(sums: Sums) -> Bool { is_within(sums, F64.infinity(), 1e52) }
 
 // The sums are row by row, with a border of `reach` pixels all around the area.
 pub type Canvas {
@@ -63,7 +67,7 @@ pub spec fn Canvas.samples_in(self, index: Int) -> Int {
 pub inline fn Canvas.spread(edit self, sample: Checked, kernel: Kernel) {
   require @area.has(sample.x.pixel, sample.y.pixel), kernel.reach == @reach
 
-  light = [F64(sample.color.red), F64(sample.color.green), F64(sample.color.blue), 1.0]
+  light = sums_of(sample.color)
   across = kernel.weights(sample.x.phase)
   down = kernel.weights(sample.y.phase)
   stride = @stride()
@@ -105,10 +109,6 @@ inline fn add_scaled(edit total: Sums, part: Sums, scale: F64) {
     fits_canvas(total)
   }
 
-  claim if fits_blend(old total) and fits_canvas(part) and 0.0 <= scale <= 1e17 {
-    fits_blend(total)
-  }
-
   var sums = total
   for k in 0..4 { sums[k] += part[k] * scale }
   total = sums
@@ -117,25 +117,33 @@ inline fn add_scaled(edit total: Sums, part: Sums, scale: F64) {
 // An area of the picture that's being put together from the canvases that reach it.
 pub type Blend { pub readonly area: Area, sums: List<Sums> }
   claim @sums.size == @area.pixel_count()
-  claim every pixel in @sums { fits_blend(pixel) }
+  claim every pixel in @sums { fits_canvas(pixel) }
 
 pub fn Blend.new(area: Area) -> Blend {
   Blend { area, sums: List.filled(area.pixel_count(), [0.0; 4]) }
 }
 
-pub fn Blend.add(edit self, canvas: Canvas) {
-  if canvas.sample_count == 0 { return }
+pub fn Blend.add(edit self, canvas: Canvas, kernel: Kernel) {
+  require kernel.reach == canvas.reach
 
-  scale = F64(canvas.area.pixel_count()) / F64(canvas.sample_count)
-  prove 0.0 <= scale <= 1e17  // Without this, the proof is slow.
   left = canvas.area.left - canvas.reach
   top = canvas.area.top - canvas.reach
   for y in max(top, @area.top)..min(canvas.area.bottom + canvas.reach, @area.bottom) {
+    down = kernel.share(y, canvas.area.top, canvas.area.bottom)
     for x in max(left, @area.left)..min(canvas.area.right + canvas.reach, @area.right) {
+      across = kernel.share(x, canvas.area.left, canvas.area.right)
       part = canvas.sums[(y - top) * canvas.stride() + x - left]
-      add_scaled(edit @sums[@area.index_of(x, y)], part, scale)
+      add_average(edit @sums[@area.index_of(x, y)], part, across * down)
     }
   }
+}
+
+inline fn add_average(edit total: Sums, part: Sums, share: Weight) {
+  proved require fits_canvas(total), fits_canvas(part)
+
+  claim fits_canvas(total)
+
+  if average(part) is some(color) { add_scaled(edit total, sums_of(color), share) }
 }
 
 // There's a color for each pixel, and none has a NaN, an infinity or a negative channel.
@@ -148,16 +156,17 @@ pub fn Blend.colors(self) -> List<Color> {
   // **No contamination.**
   claim is_picture_of(result, @area)
 
-  @sums.map(average)
+  @sums.map(sums => average(sums) else Color.black())
 }
 
-fn average(sums: Sums) -> Color {
-  proved require fits_blend(sums)
+// Returns none if nothing has been added.
+fn average(sums: Sums) -> Color? {
+  proved require fits_canvas(sums)
 
-  claim result.is_light()
+  claim if result is some(color) { color.is_light() }
 
   [red, green, blue, weight] = sums
-  if weight == 0.0 { return Color.black() }
+  if weight == 0.0 { return none }
   Color { red: narrow(red / weight), green: narrow(green / weight), blue: narrow(blue / weight) }
 }
 

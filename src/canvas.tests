@@ -6,7 +6,7 @@ fn picture(width: Side, height: Side, kernel: Kernel, batch: [Checked]) -> List<
   area = Area { left: 0, top: 0, right: width, bottom: height }
   var canvas = Canvas.new(area, kernel.reach), blend = Blend.new(area)
   for sample in batch { canvas.spread(sample, kernel) }
-  blend.add(canvas)
+  blend.add(canvas, kernel)
   blend.colors()
 }
 

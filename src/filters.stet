@@ -2,6 +2,7 @@
 
 import math { pi }
 
+import ./grid { Coordinate }
 import ./samples { Phase, phases }
 
 // The shape of the weights, along each axis. None has a negative lobe, so a pixel is always an
@@ -36,9 +37,10 @@ fn Filter.weight(self, distance: F64) -> F64 {
   }
 }
 
-// A filter's weights, worked out beforehand for each phase.
-pub type Kernel { pub readonly reach: Reach, table: List<Weight> }
+// A filter's weights, worked out beforehand for each phase, and its share for each run of pixels.
+pub type Kernel { pub readonly reach: Reach, table: List<Weight>, shares: List<Weight> }
   claim @table.size == phases * (2 * @reach + 1)
+  claim @shares.size == (2 * @reach + 1) * (2 * @reach + 1)
 
 pub fn Kernel.new(filter: Filter, radius: Radius) -> Kernel {
   // **No seams.** The center of a pixel that's out of reach is at least `reach` + 0.5 away.
@@ -53,7 +55,23 @@ pub fn Kernel.new(filter: Filter, radius: Radius) -> Kernel {
     Weight.of(weight) else panic("a filter's weights are from 0 to 1")
   })
 
-  Kernel { reach, table }
+  Kernel { reach, table, shares: shares_of_runs(table, reach) }
+}
+
+// Adds up the weights of each run of pixels. There's a row for each first pixel, and a column for
+// each last one.
+fn shares_of_runs(table: [Weight], reach: Reach) -> List<Weight> {
+  require table.size == phases * (2 * reach + 1)
+
+  span = 2 * reach + 1
+  var totals = List.filled(span, 0.0)
+  for at, weight in table { totals[at % span] += weight }
+
+  List.filled_by(span * span, at => {
+    (first, last) = (at / span, at % span)
+    total = if first <= last { totals[first..last + 1].sum() } else { 0.0 }
+    Weight.of(total / F64(table.size)) else panic("a filter's weights are from 0 to 1")
+  })
 }
 
 // The weights of the pixels from `reach` before a sample's own to `reach` after it.
@@ -62,4 +80,14 @@ pub inline fn Kernel.weights(self, phase: Phase) -> [Weight] {
 
   span = 2 * @reach + 1
   @table[phase * span..phase * span + span]
+}
+
+// How much of a pixel's filter lies over the pixels `from..to`, along one axis. Shares are only for
+// comparing with each other, and needn't add up to 1.
+pub inline fn Kernel.share(self, pixel: Coordinate, from: Coordinate, to: Coordinate) -> Weight {
+  require from - @reach <= pixel < to + @reach
+
+  first = max(from - pixel, -@reach) + @reach
+  last = min(to - 1 - pixel, @reach) + @reach
+  @shares[first * (2 * @reach + 1) + last]
 }

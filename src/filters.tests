@@ -25,6 +25,12 @@ test "weights are symmetric, are from 0 to 1, and never miss a sample's own pixe
   }
 }
 
+test "a run's share is the area under the filter there" {
+  (from, to, fraction) = each((0, 5, 2.0 / 9.0), (5, 6, 5.0 / 9.0), (5, 32, 7.0 / 9.0))
+  tent = Kernel.new(:tent, 1.5)
+  expect (tent.share(5, from, to) / tent.share(5, 0, 32)).is_near(fraction, 1e-9)
+}
+
 // Where a curve meets zero, rounding could take a weight below it, and Kernel.new would panic.
 test "a radius that only just reaches a pixel's center gives no negative weight" {
   distance = each(0.5, 1.5, 3.5, 15.5) + each(0.5, 1.5, 77.5, 127.5) / F64(phases)

@@ -167,24 +167,45 @@ fn Model.weight(self, position: F64, pixel: Int) -> F64 {
   }
 }
 
+// The weight that a pixel gives to a sample at each step from one edge of a tile to the other.
+fn Model.share(self, pixel: Int, from: Int, to: Int) -> F64 {
+  List
+    .filled_by((to - from) * 256, step => @weight(F64(from) + (F64(step) + 0.5) / 256.0, pixel))
+    .sum()
+}
+
+// The weighted mean of some colors.
+type Mix { sums: [F64; 3] = [0.0; 3], total: F64 = 0.0 }
+
+fn Mix.add(edit self, color: [F64], weight: F64) {
+  @total += weight
+  for k, channel in color { @sums[k] += weight * channel }
+}
+
+fn Mix.mean(self) -> List<F64> {
+  @sums.map(sum => if @total == 0.0 { 0.0 } else { sum / @total })
+}
+
 fn Model.picture(self) -> List<List<F64>> {
   accepted = @samples(:accepted)
-  density = List.filled_by(@tile_count(), tile => {
-    F64(accepted.count(sample => @tile_of(sample) == tile)) / F64(@pixels_of(tile).size)
-  })
+  var picture = @pixels().map(_ => Mix {})
+  for tile in 0..@tile_count() {
+    own = accepted.filter(sample => @tile_of(sample) == tile)
+    area = @area(tile)
+    across = List.filled_by(@settings.width, x => @share(x, area.left, area.right))
+    down = List.filled_by(@settings.height, y => @share(y, area.top, area.bottom))
+    for at, (x, y) in @pixels() {
+      var light = Mix {}
+      for sample in own {
+        weight = @weight(sample.x, x) * @weight(sample.y, y)
+        if weight > 0.0 { light.add(channels(sample.color), weight) }
+      }
 
-  @pixels().map(((x, y)) => {
-    var sums = [0.0; 3], total = 0.0
-    for sample in accepted {
-      weight = @weight(sample.x, x) * @weight(sample.y, y)
-      if weight == 0.0 { continue }
-      share = weight / density[@tile_of(sample)]
-      total += share
-      for k, channel in channels(sample.color) { sums[k] += share * channel }
+      if light.total > 0.0 { picture[at].add(light.mean(), across[x] * down[y]) }
     }
+  }
 
-    sums.map(sum => if total == 0.0 { 0.0 } else { sum / total })
-  })
+  picture.map(mix => mix.mean())
 }
 
 fn pick<T: Copy>(edit rng: random.Rng, choices: [T]) -> T { choices[rng.below(choices.size)] }
