@@ -11,10 +11,10 @@ build() {
     $out/film_rt.o $out/film_try.o $out/libfilm.a -pthread -o $out/$(basename $1 .cpp)
 }
 
-build hosts/cpp/film_test.cpp
-$out/film_test
-build hosts/cpp/memory_test.cpp
-$out/memory_test
+for test in film_test memory_test speed_test; do
+  build hosts/cpp/$test.cpp
+  $out/$test
+done
 
 # Nothing in the demo's scene is black, so a zero byte would be a pixel that was never finished.
 build hosts/cpp/demo.cpp

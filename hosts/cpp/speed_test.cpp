@@ -1,0 +1,51 @@
+// Tests that `add` takes about as long however its samples are divided into tiles and batches.
+#include <algorithm>
+#include <ctime>
+#include <random>
+
+#include "expect.hpp"
+#include "film.hpp"
+
+namespace {
+
+constexpr int side = 256, per_pixel = 16;
+
+// Gives a sample's brightness, from a random number between 0 and 1.
+using Scene = float (*)(double luck);
+
+float rare_fireflies(double luck) { return luck < 0.01 ? 100 : 3 * luck; }
+
+std::vector<film::Sample> trace(Scene scene) {
+  std::mt19937 random;
+  auto unit = [&] { return (random() + 0.5) / 4294967296.0; };
+  std::vector<film::Sample> samples;
+  for (int pixel = 0; pixel < side * side; pixel++) {
+    for (int i = 0; i < per_pixel; i++) {
+      samples.push_back({pixel % side + unit(), pixel / side + unit(), {scene(unit()), 0, 0}});
+    }
+  }
+  return samples;
+}
+
+// This is the processor's time, which other programs on the machine hardly change.
+std::clock_t time_to_add(const std::vector<film::Sample> &samples, int tile_size, size_t batch) {
+  film::Settings settings = film::default_settings(side, side);
+  settings.tile_size = tile_size;
+  film::Film film(settings);
+  std::clock_t start = std::clock();
+  for (size_t at = 0; at < samples.size(); at += batch) {
+    EXPECT(film.add(&samples[at], std::min(batch, samples.size() - at)) == 0);
+  }
+  return std::clock() - start;
+}
+
+void a_large_tile_with_fireflies_can_be_filled_a_pixel_at_a_time() {
+  std::vector<film::Sample> samples = trace(rare_fireflies);
+  EXPECT(time_to_add(samples, side, per_pixel) < 10 * time_to_add(samples, side, samples.size()));
+}
+
+}  // namespace
+
+int main() {
+  a_large_tile_with_fireflies_can_be_filled_a_pixel_at_a_time();
+}
