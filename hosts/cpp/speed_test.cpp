@@ -14,6 +14,8 @@ constexpr int side = 256, per_pixel = 16;
 using Scene = float (*)(double luck);
 
 float rare_fireflies(double luck) { return luck < 0.01 ? 100 : 3 * luck; }
+float long_tail(double luck) { return 0.5 / luck; }
+float bright_all_over(double luck) { return 500 * luck; }
 
 std::vector<film::Sample> trace(Scene scene) {
   std::mt19937 random;
@@ -44,8 +46,22 @@ void a_large_tile_with_fireflies_can_be_filled_a_pixel_at_a_time() {
   EXPECT(time_to_add(samples, side, per_pixel) < 10 * time_to_add(samples, side, samples.size()));
 }
 
+void no_size_of_tile_or_batch_is_much_slower(Scene scene, bool is_shuffled) {
+  std::vector<film::Sample> samples = trace(scene);
+  if (is_shuffled) std::shuffle(samples.begin(), samples.end(), std::mt19937());
+  std::clock_t usual = time_to_add(samples, 32, samples.size());
+  for (int tile_size : {4, 32, side}) {
+    for (size_t batch : {1, 64, 4096}) EXPECT(time_to_add(samples, tile_size, batch) < 10 * usual);
+  }
+}
+
 }  // namespace
 
 int main() {
+  for (Scene scene : {rare_fireflies, long_tail, bright_all_over}) {
+    for (bool is_shuffled : {false, true}) {
+      no_size_of_tile_or_batch_is_much_slower(scene, is_shuffled);
+    }
+  }
   a_large_tile_with_fireflies_can_be_filled_a_pixel_at_a_time();
 }
