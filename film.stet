@@ -5,9 +5,9 @@ must only panic explicitly
 
 import ./src/canvas { Blend, is_picture_of }
 import ./src/filters { Filter, Kernel, Radius }
-import ./src/grid { Area, Grid, Side }
+import ./src/grid { Area, Coordinate, Grid, Side }
 import ./src/noise { Quality, Shortfall, find_shortfall }
-import ./src/outliers { Evidence, Outliers }
+import ./src/outliers { Evidence, Outliers, is_around }
 import ./src/samples { Checked, Color, Sample }
 import ./src/tiles { Tile }
 
@@ -101,7 +101,7 @@ pub type Film {
   // **No lone fireflies.** Each sample in the picture has its witnesses, if it needs any.
   claim every tile in @tiles { tile.shows_only_believed(@evidence) }
   // **No lone fireflies.** Between calls, none that has its witnesses is still held.
-  claim every method except [receive] {
+  claim every method {
     if (old self).holds_only_doubted() { @holds_only_doubted() }
   }
   // **Enough samples.** The minimum stays what the caller set.
@@ -132,10 +132,28 @@ spec fn Film.holds_only_doubted(self) -> Bool {
   every tile in @tiles { tile.holds_only_doubted(@evidence) }
 }
 
-// A tile can only hold a corroborated sample if it's one of these, or next to one.
-spec fn Film.is_released_except_near(self, tiles_with_news: Set<Size>) -> Bool {
-  every index, tile in @tiles {
-    tile.holds_only_doubted(@evidence) or any news in tiles_with_news { @grid.touches(news, index) }
+// No corroborated sample is still held in this pixel.
+spec fn Film.is_released_at(self, x: Int, y: Int) -> Bool {
+  opaque
+
+  every tile in @tiles { tile.is_released_at(x, y, @evidence) }
+}
+
+spec fn Film.is_released_except_around(self, witness: Checked) -> Bool {
+  every y in 0..@grid.height {
+    every x in 0..@grid.width { is_around(witness, x, y) or @is_released_at(x, y) }
+  }
+}
+
+proof fn released_everywhere(film: Film) {
+  claim every tile in film.tiles {
+    every sample in tile.held.samples {
+      sample.x.pixel < film.grid.width
+        and sample.y.pixel < film.grid.height
+        and if film.is_released_at(sample.x.pixel, sample.y.pixel) {
+          not film.evidence.believes(sample)
+        }
+    }
   }
 }
 
@@ -172,19 +190,16 @@ export fn Film.add(edit self, batch: [Sample]) -> Int {
   claim result == batch.size - (old self).admitted(batch).size
 
   rejected_before = @rejected.total()
-  var tiles_with_news = Set<Size>()
   for at, sample in batch {
     invariant @received == old @received + at
     invariant @rejected.invalid
       == old @rejected.invalid + batch[..at].count(done => not done.is_valid())
     invariant identical(@evidence.seen, (old @evidence).seen + (old self).admitted(batch[..at]))
     invariant @rejected.total() - rejected_before == at - (old self).admitted(batch[..at]).size
-    invariant if (old self).holds_only_doubted() { @is_released_except_near(tiles_with_news) }
 
-    @receive(sample, edit tiles_with_news)
+    @receive(sample)
   }
 
-  @release_near(tiles_with_news)
   @rejected.total() - rejected_before
 }
 
@@ -199,7 +214,7 @@ spec fn Film.admitted_of(self, sample: Sample) -> [Checked] {
   if @tiles[@grid.tile_at(good.x.pixel, good.y.pixel)].is_sampling() { [good] } else { [] }
 }
 
-inline fn Film.receive(edit self, sample: Sample, edit tiles_with_news: Set<Size>) {
+inline fn Film.receive(edit self, sample: Sample) {
   // **No contamination.** An invalid sample changes nothing but the counts.
   claim if not sample.is_valid() {
     identical(@tiles, old @tiles) and identical(@evidence, old @evidence)
@@ -212,9 +227,6 @@ inline fn Film.receive(edit self, sample: Sample, edit tiles_with_news: Set<Size
 
   claim identical(@evidence.seen, (old @evidence).seen + (old self).admitted_of(sample))
   claim @rejected.total() == (old @rejected).total() + 1 - (old self).admitted_of(sample).size
-  claim if (old self).is_released_except_near(old tiles_with_news) {
-    @is_released_except_near(tiles_with_news)
-  }
 
   @received += 1
   match sample.check(@grid.width, @grid.height) {
@@ -223,8 +235,9 @@ inline fn Film.receive(edit self, sample: Sample, edit tiles_with_news: Set<Size
     :usable(checked) => {
       index = @grid.tile_at(checked.x.pixel, checked.y.pixel)
       if @tiles[index].is_sampling() {
-        if @evidence.record(checked) { tiles_with_news.add(index) }
+        is_news = @evidence.record(checked)
         @tiles[index].offer(checked, @evidence, @kernel)
+        if is_news { @release_around(checked) }
       } else {
         @rejected.late += 1
       }
@@ -232,38 +245,41 @@ inline fn Film.receive(edit self, sample: Sample, edit tiles_with_news: Set<Size
   }
 }
 
-fn Film.release_near(edit self, tiles_with_news: Set<Size>) {
-  proved require every index in tiles_with_news { index < @tiles.size }
+// A sample can corroborate one in the next pixel, which may be in another tile.
+fn Film.release_around(edit self, witness: Checked) {
+  claim if (old self).is_released_except_around(witness) { @holds_only_doubted() }
 
-  claim if (old self).is_released_except_near(tiles_with_news) { @holds_only_doubted() }
-
-  for index in tiles_with_news {
-    invariant every at, tile in old @tiles {
-      if tile.holds_only_doubted(@evidence) { @tiles[at].holds_only_doubted(@evidence) }
-    }
-
-    invariant every done in tiles_with_news {
-      _rest.has(done) or every at, tile in @tiles {
-        if @grid.touches(done, at) { tile.holds_only_doubted(@evidence) }
+  for y in max(witness.y.pixel - 1, 0)..min(witness.y.pixel + 2, @grid.height) {
+    for x in max(witness.x.pixel - 1, 0)..min(witness.x.pixel + 2, @grid.width) {
+      invariant every v in 0..@grid.height {
+        every u in 0..@grid.width {
+          is_done = is_around(witness, u, v) and (v < y or (v == y and u < x))
+          if is_done or (old self).is_released_at(u, v) { @is_released_at(u, v) }
+        }
       }
-    }
 
-    @release_around(index)
+      invariant every index, tile in old @tiles { @tiles[index].only_changed_by_accepting(tile) }
+      invariant keeps_progress(old @tiles, @tiles)
+      invariant if (old self).holds_only_doubted() { @holds_only_doubted() }
+
+      @release_at(x, y)
+    }
   }
+
+  proof released_everywhere(self)
 }
 
-// A sample can corroborate one in the next pixel, which may be in another tile.
-fn Film.release_around(edit self, center: Size) {
-  require center < @tiles.size
+fn Film.release_at(edit self, x: Coordinate, y: Coordinate) {
+  require x < @grid.width, y < @grid.height
 
-  claim every index, tile in old @tiles {
-    if tile.holds_only_doubted(@evidence) or @grid.touches(center, index) {
-      @tiles[index].holds_only_doubted(@evidence)
+  claim @is_released_at(x, y)
+  claim every v in 0..@grid.height {
+    every u in 0..@grid.width {
+      if (old self).is_released_at(u, v) { @is_released_at(u, v) }
     }
   }
 
-  area = @tiles[center].area()
-  for index in @grid.tiles_near(area, 1) { @tiles[index].release(@evidence, @kernel) }
+  @tiles[@grid.tile_at(x, y)].release(x, y, @evidence, @kernel)
 }
 
 // Decides which tiles need more samples. The others take no more from now on, and each is finished

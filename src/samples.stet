@@ -53,6 +53,8 @@ pub type Checked { pub readonly x: Place, pub readonly y: Place, pub readonly co
   // **No contamination.**
   claim @color.is_light()
 
+pub spec fn Checked.is_in(self, x: Int, y: Int) -> Bool { @x.pixel == x and @y.pixel == y }
+
 // How many times a sample is in a list.
 pub spec fn Checked.copies_in(self, list: [Checked]) -> Int {
   list.count(other => identical(other, self))

@@ -3,6 +3,7 @@
 import ./canvas { Canvas, is_picture_of }
 import ./filters { Kernel, Reach }
 import ./grid { Area }
+import ./held { Held }
 import ./noise { Estimate, Quality, Shortfall, find_shortfall }
 import ./outliers { Evidence }
 import ./samples { Checked, Color }
@@ -15,16 +16,15 @@ pub type Tile {
   pub readonly stage: Stage = :sampling,
   pub readonly canvas: Canvas,
   pub readonly pixels: List<Estimate>,
-  // Bright samples that are waiting to be corroborated.
-  pub readonly held: List<Checked> = [],
+  pub readonly held: Held = Held.new(),
   // What the last review found, if no sample has been accepted since.
   known_shortfall: Shortfall? = none,
 }
   claim @pixels.size == @canvas.area.pixel_count()
   claim @known_shortfall is none or identical(@known_shortfall, find_shortfall(@pixels, @quality))
-  claim every sample in @held { @canvas.area.has(sample.x.pixel, sample.y.pixel) }
+  claim every sample in @held.samples { @canvas.area.has(sample.x.pixel, sample.y.pixel) }
   claim every sample in @canvas.samples { @canvas.area.has(sample.x.pixel, sample.y.pixel) }
-  claim @stage is :sampling or @held.is_empty()
+  claim @stage is :sampling or @held.size == 0
   // **Counted once.** Each sample on the canvas counts toward one pixel.
   claim @canvas.sample_count == @pixels.sum(pixel => pixel.count)
   // **Enough samples.** A pixel's count is that of the accepted samples that fell in it.
@@ -56,7 +56,7 @@ pub spec fn Tile.only_changed_by_accepting(self, before: Tile) -> Bool {
 
 // How many times the tile has a sample, accepted or held.
 pub spec fn Tile.copies_of(self, sample: Checked) -> Int {
-  sample.copies_in(@canvas.samples) + sample.copies_in(@held)
+  sample.copies_in(@canvas.samples) + sample.copies_in(@held.samples)
 }
 
 // It has no sample more often than that arrived. Until it closes, it has all that fell in it.
@@ -77,7 +77,17 @@ pub spec fn Tile.shows_only_believed(self, evidence: Evidence) -> Bool {
 }
 
 pub spec fn Tile.holds_only_doubted(self, evidence: Evidence) -> Bool {
-  every sample in @held { not evidence.believes(sample) }
+  every sample in @held.samples { not evidence.believes(sample) }
+}
+
+pub spec fn Tile.is_released_at(self, x: Int, y: Int, evidence: Evidence) -> Bool {
+  every sample in @held.samples { not (sample.is_in(x, y) and evidence.believes(sample)) }
+}
+
+spec fn Tile.holds_nothing_new(self, before: Tile) -> Bool {
+  every sample in @held.samples {
+    any earlier in before.held.samples { identical(earlier, sample) }
+  }
 }
 
 // Accepts a sample if the evidence supports it, and otherwise holds it.
@@ -95,7 +105,7 @@ pub inline fn Tile.offer(edit self, sample: Checked, evidence: Evidence, kernel:
   claim if evidence.supports(sample) {
     identical(@held, old @held) and identical(@canvas.samples, (old @canvas).samples + [sample])
   } else {
-    identical(@canvas, old @canvas) and identical(@held, old @held + [sample])
+    identical(@canvas, old @canvas) and identical(@held.samples, (old @held).samples + [sample])
   }
 
   if evidence.supports(sample) {
@@ -107,8 +117,8 @@ pub inline fn Tile.offer(edit self, sample: Checked, evidence: Evidence, kernel:
   }
 }
 
-// Accepts the held samples that the evidence now supports.
-pub fn Tile.release(edit self, evidence: Evidence, kernel: Kernel) {
+// Accepts those of a pixel's held samples that the evidence now supports.
+pub fn Tile.release(edit self, x: Int, y: Int, evidence: Evidence, kernel: Kernel) {
   require @area().right <= evidence.width, @area().bottom <= evidence.height
   require kernel.reach == @canvas.reach
 
@@ -121,10 +131,22 @@ pub fn Tile.release(edit self, evidence: Evidence, kernel: Kernel) {
 
   // **No lone fireflies.**
   claim if (old self).shows_only_believed(evidence) { @shows_only_believed(evidence) }
-  claim @holds_only_doubted(evidence)
+  claim @is_released_at(x, y, evidence) and @holds_nothing_new(old self)
 
-  if not @held.any(sample => evidence.supports(sample)) { return }
-  for sample in replace(edit @held, []) { @offer(sample, evidence, kernel) }
+  if not @held.at(x, y).any(sample => evidence.supports(sample)) { return }
+
+  removed = @held.remove_at(x, y)
+  for at, sample in removed {
+    invariant @kept() + removed.size - at == (old self).kept()
+    invariant every other: Checked {
+      @copies_of(other) + other.copies_in(removed)
+        == (old self).copies_of(other) + other.copies_in(removed[..at])
+    }
+
+    invariant @is_released_at(x, y, evidence) and @holds_nothing_new(old self)
+
+    @offer(sample, evidence, kernel)
+  }
 }
 
 // Returns what the tile still lacks. If that's nothing, it stops taking samples, and drops those
@@ -138,7 +160,7 @@ pub fn Tile.review(edit self) -> Shortfall? {
   if @known_shortfall is none { @known_shortfall = find_shortfall(@pixels, @quality) }
   if @known_shortfall is none {
     @stage = :waiting
-    @held = []
+    @held = Held.new()
   }
 
   @known_shortfall

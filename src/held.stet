@@ -1,0 +1,74 @@
+// The bright samples that are waiting to be corroborated. They're kept by pixel, so that a new
+// witness only has to look at those beside it.
+
+import ./samples { Checked }
+
+pub type Held {
+  pub readonly size: Size = 0,
+  by_pixel: Map<(Int, Int), List<Checked>> = Map(),
+  // The same samples, as one list.
+  pub readonly samples: ProofOnly<List<Checked>> = proof_only([]),
+}
+  claim @samples.size == @size
+  claim every x: Int {
+    every y: Int { identical(@at(x, y), only(@samples, x, y)) }
+  }
+
+pub fn Held.new() -> Held {
+  claim result.samples.is_empty()
+
+  Held {}
+}
+
+pub inline fn Held.at(self, x: Int, y: Int) -> [Checked] {
+  if @by_pixel.get((x, y)) is some(own) { own } else { [] }
+}
+
+pub fn Held.push(edit self, sample: Checked) {
+  claim identical(@samples, old @samples + [sample])
+
+  @by_pixel.get_or_insert((sample.x.pixel, sample.y.pixel), []).push(sample)
+  @size += 1
+  @samples = proof_only(@samples + [sample])
+}
+
+// Returns the samples that the pixel had.
+pub fn Held.remove_at(edit self, x: Int, y: Int) -> List<Checked> {
+  claim identical(result, only(old @samples, x, y))
+  claim identical(@samples, without(old @samples, x, y))
+  claim @size + result.size == old @size
+  claim every sample: Checked {
+    sample.copies_in(result) + sample.copies_in(@samples) == sample.copies_in(old @samples)
+  }
+
+  proof splitting_loses_nothing(@samples, x, y)
+  removed = @by_pixel.swap_remove((x, y)) else []
+  @size -= removed.size
+  @samples = proof_only(without(@samples, x, y))
+  removed
+}
+
+spec fn only(samples: [Checked], x: Int, y: Int) -> [Checked] {
+  samples.filter(sample => sample.is_in(x, y))
+}
+
+spec fn without(samples: [Checked], x: Int, y: Int) -> [Checked] {
+  samples.filter(sample => not sample.is_in(x, y))
+}
+
+proof fn splitting_loses_nothing(all: [Checked], x: Int, y: Int) {
+  spec own = only(all, x, y)
+  spec rest = without(all, x, y)
+  claim own.size + rest.size == all.size
+  claim every sample: Checked {
+    sample.copies_in(own) + sample.copies_in(rest) == sample.copies_in(all)
+  }
+
+  claim every u: Int {
+    every v: Int {
+      identical(only(rest, u, v), if u == x and v == y { [] } else { only(all, u, v) })
+    }
+  }
+
+  if not all.is_empty() { splitting_loses_nothing(all[..all.size - 1], x, y) }
+}
