@@ -11,7 +11,13 @@ build() {
     $out/film_rt.o $out/film_try.o $out/libfilm.a -pthread -o $out/$(basename $1 .cpp)
 }
 
-for test in film_test memory_test speed_test; do
+# This is the slowest and goes by processor time, so it runs beside the rest.
+build hosts/cpp/speed_test.cpp
+$out/speed_test &
+speed_test=$!
+trap wait EXIT
+
+for test in film_test memory_test; do
   build hosts/cpp/$test.cpp
   $out/$test
 done
@@ -40,3 +46,5 @@ echo 'gave up on tile 0' | diff - $out/bad_pixel.txt
 build hosts/cpp/large_test.cpp
 $out/large_test 3840 2160 4 0.5
 $out/large_test 1920 1080 4 500
+
+wait $speed_test
