@@ -163,6 +163,7 @@ export fn Film.new(settings: Settings) -> Film {
   claim result.holds_only_doubted() and result.evidence.seen.is_empty()
   claim identical(result.evidence.rule, settings.outliers)
   claim result.grid.width == settings.width and result.grid.height == settings.height
+  claim result.grid.tile_size == settings.tile_size
   claim settings.filter_radius - 0.5 <= F64(result.kernel.reach)
 
   kernel = Kernel.new(settings.filter, settings.filter_radius)
