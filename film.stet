@@ -192,9 +192,7 @@ export fn Film.add(edit self, batch: [Sample]) -> Int {
 
   rejected_before = @rejected.total()
   for at, sample in batch {
-    invariant @received == old @received + at
-    invariant @rejected.invalid
-      == old @rejected.invalid + batch[..at].count(done => not done.is_valid())
+    // Of the samples so far, the good ones have been let in and the rest have been rejected.
     invariant identical(@evidence.seen, (old @evidence).seen + (old self).admitted(batch[..at]))
     invariant @rejected.total() - rejected_before == at - (old self).admitted(batch[..at]).size
 
@@ -226,6 +224,8 @@ inline fn Film.receive(edit self, sample: Sample) {
     == (sample.check(@grid.width, @grid.height) is :usable(good)
       and @tiles[@grid.tile_at(good.x.pixel, good.y.pixel)].is_sampling())
 
+  claim @received == old @received + 1
+  claim @rejected.invalid == old @rejected.invalid + Int(not sample.is_valid())
   claim identical(@evidence.seen, (old @evidence).seen + (old self).admitted_of(sample))
   claim @rejected.total() == (old @rejected).total() + 1 - (old self).admitted_of(sample).size
 
@@ -260,7 +260,6 @@ fn Film.release_around(edit self, witness: Checked) {
       }
 
       invariant every index, tile in old @tiles { @tiles[index].only_changed_by_accepting(tile) }
-      invariant keeps_progress(old @tiles, @tiles)
       invariant if (old self).holds_only_doubted() { @holds_only_doubted() }
 
       @release_at(x, y)
@@ -355,10 +354,6 @@ fn Film.find_work(edit self) -> List<Work> {
   var work = List<Work>()
   for index in 0..@tiles.size {
     invariant every item in work { item.tile < index }
-    invariant every done in 0..index {
-      is_listed(work, done) == @tiles[done].is_sampling()
-        and @tiles[done].is_sampling() != @tiles[done].is_settled()
-    }
 
     edit tile = @tiles[index]
     if not tile.is_sampling() { continue }
