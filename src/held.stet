@@ -27,7 +27,14 @@ pub inline fn Held.at(self, x: Int, y: Int) -> [Checked] {
 pub fn Held.push(edit self, sample: Checked) {
   claim identical(@samples, old @samples + [sample])
 
-  @by_pixel.get_or_insert((sample.x.pixel, sample.y.pixel), []).push(sample)
+  // Most pixels hold just one, and pushing onto an empty list would make room for several.
+  pixel = (sample.x.pixel, sample.y.pixel)
+  if edit @by_pixel.get(pixel) is some(own) {
+    own.push(sample)
+  } else {
+    @by_pixel[pixel] = [sample]
+  }
+
   @size += 1
   @samples = proof_only(@samples + [sample])
 }
