@@ -69,7 +69,7 @@ int main() {
 
 Colors are linear, positions are in pixels from the top left, and pixels come row by row. Tiles may get very different numbers of samples. Within a tile, a pixel leans toward a neighbor that has more samples than it does, so spread them evenly.
 
-[film.hpp](hosts/cpp/film.hpp) lets threads share a Film, and throws on a bad setting or a lack of memory. The generated film.h under it is plain C.
+[film.hpp](hosts/cpp/film.hpp) lets threads share a Film, and throws on a bad setting or a lack of memory. If `add` or `review` runs out of memory, the film is lost and later calls throw. The generated film.h under it is plain C.
 
 ## Settings
 The defaults suit a scene in which white is about 1.
@@ -88,7 +88,9 @@ The defaults suit a scene in which white is about 1.
 | `outliers.witnesses` | 3 | It's accepted once this many others (1 to 255), in its pixel or the eight around it, |
 | `outliers.ratio` | 4 | are at least 1 / ratio as bright |
 
-With the defaults, a sample takes 20 to 40 ns on one server core when batches go tile by tile. A film takes about 105 bytes a pixel, which is 0.9 GB at 4K, where a preview or a review of every tile takes about 0.3 s.
+A light that's smaller than a pixel, such as a star, can be dropped as a firefly. To keep it, raise `min_samples` until it's hit more than `witnesses` times, or raise `threshold` above it.
+
+With the defaults, a sample takes about 60 ns on one server core when batches go tile by tile, or 160 ns in a scene that's full of fireflies. A film takes about 105 bytes a pixel, and 120 for each held sample. That's 0.9 GB at 4K, where a preview or a review of every tile takes about 0.5 s.
 
 ## What's proved
 These hold for all settings and any series of calls. The proofs cover the Stet library, and not the C++ class over it.
@@ -97,13 +99,13 @@ These hold for all settings and any series of calls. The proofs cover the Stet l
 - **No contamination.** `add` counts a sample with a NaN, an infinity or a negative channel as invalid, and never accepts it, holds it or takes it as a witness. A tile's light and noise only change when it accepts a sample. Every channel of a preview or a final tile is finite and not negative. That a batch gives exactly the same picture with and without its invalid samples is only tested.
 - **Enough samples.** At least `min_samples` accepted samples fell in each pixel of a final tile.
 - **Final is final.** Once `final_tile` gives a tile, it gives the same one after any later call. That previews show those same pixels is only tested.
-- **No seams.** After a review, a tile is finished exactly when none within the filter's reach still takes samples, and that reach covers `filter_radius`. That it's no wider than it needs to be, and that neighbors' light is blended correctly, is only tested.
+- **Tiles wait for their neighbors.** After a review, a tile is finished exactly when none within the filter's reach still takes samples, and that reach covers `filter_radius`. That it's no wider than it needs to be, and that neighbors' light is blended without a seam, is only tested.
 - **No lone fireflies.** Every accepted sample that's brighter than the threshold has its witnesses among the samples that `add` let in. No sample is still held when a call returns if it has them, in whichever tile, or needs none.
 - **Reviews.** `finished` lists just the tiles that this review finished, each once and by rising number, and no other call finishes one. A tile is on the work list exactly when one of its pixels needs more samples. It's there once, with its own area and an up-to-date shortfall, and if the list is empty, every tile is finished. The measure of noise, the numbers in a shortfall and the list's order are only tested.
 - No index or sum goes out of range, short of 2^56 samples.
 
 No proof says which color a pixel gets. That, and the rest of what's only tested above, is checked by examples, by generated batches and against a slow model (tests/model.tests). The model renders small pictures to their end, with every filter, tiles of up to 32 pixels and radii of up to 16.
 
-test/hosts.sh tests the C++ class, with four threads at once, too little memory and a 4K frame. It also runs the demo, and the example above, both as written and with a pixel that only gets NaNs.
+test/hosts.sh tests the C++ class, with four threads at once, too little memory and a 4K frame, and checks that small batches and large tiles don't slow `add` much. It also runs the demo, and the example above, both as written and with a pixel that only gets NaNs.
 
 Two things are checked at run time, as a film is made: the settings, and that each of the filter's weights is from 0 to 1, which the proof of finite pixels relies on.
