@@ -5,10 +5,6 @@ SPEC.md is a short brief. These are the readings that the library follows until 
 
 - **What becomes of a held sample that's never corroborated?** It's rejected when its tile stops taking samples, and doesn't keep the tile open. That can remove a real light. With the defaults, a star of brightness 100 that covers a tenth of a pixel is missing from 90% of renders, against 18% if nothing is held. The alternative is to keep sampling a tile that holds any, up to `max_samples`, which is 64 times the minimum.
 - **Should a held sample at a tile's edge wait for the next tile?** It doesn't, though a witness could still arrive there. So a highlight that lies across an edge can lose one side, if a review comes between the two tiles' samples. The alternative is to hold it until the neighbors close, which would delay final tiles.
-- **Is the minimum sample count for a tile, or for each of its pixels?** For each pixel, and only accepted samples count, so that a finished tile has no holes. A pixel that only ever gets invalid samples therefore keeps its tile on the work list and the eight around it unfinished, and a renderer needs its own limit on passes. The alternative is to give up on such a pixel, and finish its tile below the minimum.
-- **Is a negative color an invalid number?** Yes, even -1e-9. A spectral renderer has to bring its colors into gamut before it pushes them, or a pixel may never finish. The alternative is to raise such a channel to 0.
-- **May a renderer give a tile's pixels very different numbers of samples?** They're taken, but a pixel leans toward a neighbor in its tile that has more. A black pixel with 16 samples, beside white ones with 1,024, comes out as 0.92 and not 0.15. The alternative is to weigh each pixel separately, as a `tile_size` of 1 does, in about seven times the memory.
-- **May a tile finish while it's still noisy?** Only if each noisy pixel has reached a maximum sample count that the caller sets.
 
 ## Rules that always hold
 1. **Counted once.** Every sample that I push is counted exactly once, as accepted, held or rejected.
@@ -19,6 +15,10 @@ SPEC.md is a short brief. These are the readings that the library follows until 
 6. **No lone fireflies.** An extremely bright sample stays out of the picture until others corroborate it, and goes in once they do.
 
 ## Other rules
+- The minimum is for each pixel, and counts accepted samples. A pixel that only gets invalid ones keeps its tile on the work list, so a renderer needs its own limit on passes.
+- A noisy pixel is settled at `max_samples`.
+- A negative channel is invalid, however small.
+- A renderer should spread its samples evenly within a tile. Uneven ones are taken, but a pixel leans toward a neighbor in its tile that has more.
 - Only `review` closes or finishes tiles, so a tile takes any number of samples between two reviews.
 - A sample for a tile that has left the work list is rejected as late. It lights no neighbor, and corroborates nothing.
 - The picture includes its top and left edges, and not the other two. A sample outside it is rejected, even if the filter would reach in. One that's both invalid and outside counts as invalid.

@@ -69,6 +69,8 @@ int main() {
 
 Colors are linear, positions are in pixels from the top left, and pixels come row by row. Tiles may get very different numbers of samples. Within a tile, a pixel leans toward a neighbor that has more samples than it does, so spread them evenly.
 
+A sample with a negative channel is invalid, however small that is. So a spectral renderer should push XYZ, or bring its colors into gamut first.
+
 [film.hpp](hosts/cpp/film.hpp) lets threads share a Film, and throws on a bad setting or a lack of memory. If `add` or `review` runs out of memory, the film is lost and later calls throw. The generated film.h under it is plain C.
 
 ## Settings
