@@ -272,3 +272,58 @@ test "whatever bits the colors have, every pixel is finite and not negative" (bi
     )
   }
 }
+
+// Tiles of 2 by 2 pixels, in which a sample lights only its own pixel.
+fn small(width: Side, height: Side, max_samples: Int) -> Settings {
+  settings = default_settings(width, height)
+  quality = Quality { ..settings.quality, min_samples: 2, max_samples }
+  Settings { ..settings, tile_size: 2, filter: :box, filter_radius: 0.5, quality }
+}
+
+// Puts a sample of each level at a pixel's center.
+fn Film.push(edit self, x: Int, y: Int, levels: [F32]) {
+  expect @add(levels.map(level => at(F64(x) + 0.5, F64(y) + 0.5, level))) == 0
+}
+
+fn Film.shortfalls(edit self) -> List<Shortfall> { @review().work.map(item => item.shortfall) }
+
+fn Film.final_pixels(self, tile: Int) -> List<Color>? { @final_tile(tile)?.pixels }
+
+// One pixel, which has no noise and holds a sample of 100.
+fn star() -> Film {
+  var film = Film.new(small(1, 1, 8))
+  film.push(0, 0, [0.5, 0.5, 100.0])
+  expect film.shortfalls()
+    == [Shortfall { unsettled_pixels: 1, fewest_samples: 2, worst_noise: 0.0 }]
+  expect film.tally().held == 1
+  film
+}
+
+test "a pixel that holds a sample stays on the list, so that its witnesses can come" {
+  var film = star()
+  film.push(0, 0, [100.0, 100.0, 100.0, 0.5, 0.5])
+  expect film.review() == Review { work: [], finished: [0] }
+  expect film.final_pixels(0) == [gray(50.25)]
+  expect film.tally() == Tally { received: 8, accepted: 8, held: 0, rejected: Rejections {} }
+}
+
+test "a true firefly keeps its pixel on the list until the maximum count" {
+  var film = star()
+  film.push(0, 0, [0.5; 5])
+  expect film.shortfalls()
+    == [Shortfall { unsettled_pixels: 1, fewest_samples: 7, worst_noise: 0.0 }]
+
+  film.push(0, 0, [0.5])
+  expect film.review() == Review { work: [], finished: [0] }
+  expect film.final_pixels(0) == [gray(0.5)]
+  expect film.tally()
+    == Tally { received: 9, accepted: 8, held: 0, rejected: Rejections { uncorroborated: 1 } }
+}
+
+test "holding a sample unsettles a pixel that the last review found settled" {
+  var film = Film.new(small(2, 1, 8))
+  film.push(0, 0, [1.0, 1.0])
+  expect film.shortfalls().map(shortfall => shortfall.unsettled_pixels) == [1]
+  film.push(0, 0, [100.0])
+  expect film.shortfalls().map(shortfall => shortfall.unsettled_pixels) == [2]
+}

@@ -17,7 +17,7 @@ $out/speed_test &
 speed_test=$!
 trap wait EXIT
 
-for test in film_test memory_test; do
+for test in film_test light_test memory_test; do
   build hosts/cpp/$test.cpp
   $out/$test
 done
