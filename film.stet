@@ -290,6 +290,12 @@ export fn Film.review(edit self) -> Review {
     every tile in @tiles { tile.is_finished() }
   }
 
+  // **No lost light.** A tile stays on the list for the sake of each sample that it holds.
+  claim every index, tile in old @tiles {
+    is_listed(result.work, index)
+      or every sample in tile.held.samples { tile.accepted_with(sample) >= @quality.max_samples }
+  }
+
   claim every item in result.work { item.describes(@tiles) }
   claim lists_no_tile_twice(result.work)
   claim lists_newly_finished(result.finished, old @tiles, @tiles)

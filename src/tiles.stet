@@ -49,6 +49,11 @@ pub spec fn Tile.is_settled(self) -> Bool {
   every pixel in @pixels { pixel.is_settled(@quality) }
 }
 
+// How many samples have been accepted in the same pixel as this one.
+pub spec fn Tile.accepted_with(self, sample: Checked) -> Int {
+  @canvas.samples.count(other => other.is_in(sample.x.pixel, sample.y.pixel))
+}
+
 pub spec fn Tile.only_changed_by_accepting(self, before: Tile) -> Bool {
   @canvas.sample_count > before.canvas.sample_count
     or (identical(@canvas, before.canvas) and identical(@pixels, before.pixels))

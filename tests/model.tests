@@ -98,15 +98,19 @@ fn Model.noise(self, own: [Sample]) -> F64 {
   (variance / count).sqrt() / max(power.sqrt(), @settings.quality.dark_level)
 }
 
-fn Model.is_enough(self, own: [Sample]) -> Bool {
+fn Model.needs_more(self, x: Int, y: Int) -> Bool {
   quality = @settings.quality
-  if own.size >= quality.max_samples { return true }
-  own.size >= quality.min_samples and @noise(own) <= quality.noise_target
+  own = @accepted_in(x, y)
+  if own.size >= quality.max_samples { return false }
+
+  own.size < quality.min_samples or @noise(own) > quality.noise_target or @entries.any(entry => {
+    entry.fate is :held and whole(entry.sample.x) == x and whole(entry.sample.y) == y
+  })
 }
 
 // The accepted samples of each of a tile's pixels that needs more.
 fn Model.unsettled(self, tile: Int) -> List<List<Sample>> {
-  @pixels_of(tile).map(((x, y)) => @accepted_in(x, y)).filter(own => not @is_enough(own))
+  @pixels_of(tile).filter(((x, y)) => @needs_more(x, y)).map(((x, y)) => @accepted_in(x, y))
 }
 
 fn Model.area(self, tile: Int) -> Area {
