@@ -3,7 +3,6 @@
 ## Open questions
 SPEC.md is a short brief. These are the readings that the library follows until the owner says otherwise.
 
-- **What becomes of a held sample that's never corroborated?** It's rejected when its tile stops taking samples, and doesn't keep the tile open. That can remove a real light. With the defaults, a star of brightness 100 that covers a tenth of a pixel is missing from 90% of renders, against 18% if nothing is held. The alternative is to keep sampling a tile that holds any, up to `max_samples`, which is 64 times the minimum.
 - **Should a held sample at a tile's edge wait for the next tile?** It doesn't, though a witness could still arrive there. So a highlight that lies across an edge can lose one side, if a review comes between the two tiles' samples. The alternative is to hold it until the neighbors close, which would delay final tiles.
 
 ## Rules that always hold
@@ -13,6 +12,7 @@ SPEC.md is a short brief. These are the readings that the library follows until 
 4. **Final is final.** A finished tile never changes.
 5. **No seams.** A sample near a tile's edge lights the pixels on both sides, and a tile isn't finished while a neighbor could still light it.
 6. **No lone fireflies.** An extremely bright sample stays out of the picture until others corroborate it, and goes in once they do.
+7. **Time for witnesses.** No tile leaves the work list while one of its pixels holds a sample and is below `max_samples`.
 
 ## Other rules
 - The minimum is for each pixel, and counts accepted samples. A pixel that only gets invalid ones keeps its tile on the work list, so a renderer needs its own limit on passes.
@@ -25,6 +25,7 @@ SPEC.md is a short brief. These are the readings that the library follows until 
 - Positions are rounded to 1/256 of a pixel for weighting.
 - Along an edge, each tile counts by how much of the pixel's filter lies over it, however many samples it has. A tile with no sample that lights the pixel is left out.
 - A held sample is accepted by the end of the batch that corroborates it. Until then it counts toward neither its pixel's minimum nor its noise.
+- A pixel that holds a sample and is below `max_samples` counts among its tile's unsettled pixels, with its accepted count and its usual noise.
 - A witness may be accepted, held or since rejected as uncorroborated, and may be in another tile.
 - A pixel with one sample has infinite noise, so it needs a second unless `max_samples` is 1 or `noise_target` is infinite.
 - Tiles with equal noise are listed in the order of their numbers.

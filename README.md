@@ -83,14 +83,18 @@ The defaults suit a scene in which white is about 1.
 | `filter` | `film_Filter_gaussian` | Or `box`, `tent` or `blackman_harris` |
 | `filter_radius` | 1.5 | From 0.5 to 16 pixels |
 | `quality.min_samples` | 16 | Every pixel needs this many accepted samples |
-| `quality.noise_target` | 0.05 | It then needs more until its standard error is at most this fraction of its mean, |
+| `quality.noise_target` | 0.05 | It then needs more until its standard error is at most this fraction of its mean and it holds no sample, |
 | `quality.max_samples` | 1024 | or until it has this many |
 | `quality.dark_level` | 0.1 | A darker pixel's noise is measured against this instead |
 | `outliers.threshold` | 8 | A sample with a channel above this is held. Infinity holds none |
 | `outliers.witnesses` | 3 | It's accepted once this many others (1 to 255), in its pixel or the eight around it, |
 | `outliers.ratio` | 4 | are at least 1 / ratio as bright |
 
-A light that's smaller than a pixel, such as a star, can be dropped as a firefly. To keep it, raise `min_samples` until it's hit more than `witnesses` times, or raise `threshold` above it.
+A pixel that holds a sample needs more samples, however low its noise, until it holds none or has `max_samples` accepted. So one true firefly can cost its tile `max_samples` for each pixel, which with the defaults is 64 times the minimum. Such a tile may be listed with a noise of 0.
+
+A small or rare light, such as a star or a caustic, can still be lost in two ways:
+- No sample hits it before its tile leaves the work list. Raise `min_samples`.
+- It has too few witnesses by `max_samples`. Raise that, or raise `threshold` above the light.
 
 With the defaults, a sample takes about 60 ns on one server core when batches go tile by tile, or 160 ns in a scene that's full of fireflies. A film takes about 105 bytes a pixel, and 120 for each held sample. That's 0.9 GB at 4K, where a preview or a review of every tile takes about 0.5 s.
 

@@ -6,7 +6,7 @@ must only panic explicitly
 import ./src/canvas { Blend, is_picture_of }
 import ./src/filters { Filter, Kernel, Radius }
 import ./src/grid { Area, Coordinate, Grid, Side }
-import ./src/noise { Quality, Shortfall, find_shortfall }
+import ./src/noise { Quality, Shortfall }
 import ./src/outliers { Evidence, Outliers, is_around }
 import ./src/samples { Checked, Color, Sample }
 import ./src/tiles { Tile }
@@ -290,7 +290,7 @@ export fn Film.review(edit self) -> Review {
     every tile in @tiles { tile.is_finished() }
   }
 
-  // **No lost light.** A tile stays on the list for the sake of each sample that it holds.
+  // **Time for witnesses.** A tile stays on the list for the sake of each sample that it holds.
   claim every index, tile in old @tiles {
     is_listed(result.work, index)
       or every sample in tile.held.samples { tile.accepted_with(sample) >= @quality.max_samples }
@@ -324,7 +324,7 @@ spec fn is_listed(work: [Work], tile: Int) -> Bool {
 spec fn Work.describes(self, tiles: [Tile]) -> Bool {
   tiles.get(@tile) is some(tile)
     and @area == tile.area()
-    and identical(find_shortfall(tile.pixels, tile.quality), some(@shortfall))
+    and identical(tile.shortfall(), some(@shortfall))
 }
 
 spec fn lists_no_tile_twice(work: [Work]) -> Bool {

@@ -230,10 +230,12 @@ test "a lone firefly is held, counts for nothing, and is rejected when its tile 
   expect film.add([Sample { x: 0.5, y: 0.5, color: Color { ..gray(0.0), blue: 1e6 } }]) == 0
   expect film.work_list().has(0) and film.tally().held == 1
 
-  _ = film.add([at(0.5, 0.5, 0.5)])
+  film.push(0, 0, [0.5; 4])
+  expect film.work_list().has(0)
+  film.push(0, 0, [0.5])
   expect not film.work_list().has(0) and film.preview() == before
   expect film.tally()
-    == Tally { received: 9, accepted: 8, held: 0, rejected: Rejections { uncorroborated: 1 } }
+    == Tally { received: 13, accepted: 12, held: 0, rejected: Rejections { uncorroborated: 1 } }
 }
 
 test "witnesses in the next tile release a held sample, but not a far brighter one" {

@@ -1,6 +1,7 @@
 // The bright samples that are waiting to be corroborated. They're kept by pixel, so that a new
 // witness only has to look at those beside it.
 
+import ./grid { Area }
 import ./samples { Checked }
 
 pub type Held {
@@ -22,6 +23,12 @@ pub fn Held.new() -> Held {
 
 pub inline fn Held.at(self, x: Int, y: Int) -> [Checked] {
   if @by_pixel.get((x, y)) is some(own) { own } else { [] }
+}
+
+// Whether one of an area's pixels, which are numbered row by row, holds a sample.
+pub inline fn Held.has_any_in(self, area: Area, index: Size) -> Bool {
+  @size > 0
+    and not @at(area.left + index % area.width(), area.top + index / area.width()).is_empty()
 }
 
 pub fn Held.push(edit self, sample: Checked) {

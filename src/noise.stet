@@ -1,5 +1,7 @@
 // Estimates how noisy each pixel still is, and decides when it has had enough samples.
 
+import ./grid { Area }
+import ./held { Held }
 import ./samples { Checked }
 
 pub type SampleCount = Int where it >= 1
@@ -8,9 +10,10 @@ pub type SampleCount = Int where it >= 1
 pub data Quality {
   // No pixel is settled with fewer samples than this.
   min_samples: SampleCount,
-  // With this many it's settled, however noisy.
+  // With this many it's settled, however noisy, and whatever it holds.
   max_samples: SampleCount,
-  // In between, it's settled if its standard error is at most this fraction of its brightness.
+  // In between, it's settled if it holds no sample, and its standard error is at most this fraction
+  // of its brightness.
   noise_target: F64,
   // A darker pixel is judged as if it were this bright, since noise there is hard to see.
   dark_level: F64,
@@ -50,13 +53,20 @@ fn Estimate.noise(self, dark_level: F64) -> F64 {
   error / max(level, dark_level)
 }
 
-pub fn Estimate.is_settled(self, quality: Quality) -> Bool {
+// A held sample may be real light, and only more samples can bring its witnesses.
+pub fn Estimate.is_settled(self, quality: Quality, is_holding: Bool) -> Bool {
   // **Enough samples.** And no amount of noise keeps a render going for ever.
   claim if @count < quality.min_samples { not result }
   claim if @count >= quality.max_samples { result }
 
+  if @count >= quality.max_samples { return true }
   @count >= quality.min_samples
-    and (@count >= quality.max_samples or @noise(quality.dark_level) <= quality.noise_target)
+    and not is_holding
+    and @noise(quality.dark_level) <= quality.noise_target
+}
+
+pub spec fn are_settled(pixels: [Estimate], area: Area, held: Held, quality: Quality) -> Bool {
+  every index, pixel in pixels { pixel.is_settled(quality, held.has_any_in(area, index)) }
 }
 
 // How far a tile is from having had enough samples.
@@ -69,12 +79,13 @@ pub data Shortfall {
   worst_noise: F64,
 }
 
-pub fn find_shortfall(pixels: [Estimate], quality: Quality) -> Shortfall? {
-  claim (result is none) == every pixel in pixels { pixel.is_settled(quality) }
+// The pixels are those of the area, row by row.
+pub fn find_shortfall(pixels: [Estimate], area: Area, held: Held, quality: Quality) -> Shortfall? {
+  claim (result is none) == are_settled(pixels, area, held, quality)
 
   var unsettled_pixels = 0, fewest_samples = quality.max_samples, worst_noise = 0.0
-  for pixel in pixels {
-    if pixel.is_settled(quality) { continue }
+  for index, pixel in pixels {
+    if pixel.is_settled(quality, held.has_any_in(area, index)) { continue }
     unsettled_pixels += 1
     fewest_samples = min(fewest_samples, pixel.count)
     worst_noise = max(worst_noise, pixel.noise(quality.dark_level))

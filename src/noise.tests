@@ -25,7 +25,7 @@ test "samples that differ only in hue are noisy" {
   expect pixel.noise(0.1).is_near(1.0, 1e-12)
 }
 
-fn settles(levels: [F32]) -> Bool { estimate(levels).is_settled(quality) }
+fn settles(levels: [F32]) -> Bool { estimate(levels).is_settled(quality, false) }
 
 test settles {
   []                        => false
@@ -36,11 +36,20 @@ test settles {
   [0.0, 4.0, 0.0, 4.0, 0.0] => true
 }
 
+fn shortfall_of_row(pixels: [Estimate]) -> Shortfall? {
+  find_shortfall(
+    pixels,
+    Area { left: 0, top: 0, right: pixels.size, bottom: 1 },
+    Held.new(),
+    quality,
+  )
+}
+
 test "a shortfall describes just the unsettled pixels" {
   settled = [estimate([1.0; 3]), estimate([0.0, 0.0, 0.0, 0.0, 9.0])]
   noisy = estimate([1.0, 1.0, 1.0, 5.0])
-  expect find_shortfall(settled, quality) is none
-  expect find_shortfall([settled[0], noisy, settled[1]], quality) is some(shortfall)
+  expect shortfall_of_row(settled) is none
+  expect shortfall_of_row([settled[0], noisy, settled[1]]) is some(shortfall)
     and shortfall.unsettled_pixels == 1
     and shortfall.fewest_samples == 4
     and shortfall.worst_noise.is_near(0.5, 1e-12)

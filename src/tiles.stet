@@ -4,7 +4,7 @@ import ./canvas { Canvas, is_picture_of }
 import ./filters { Kernel, Reach }
 import ./grid { Area }
 import ./held { Held }
-import ./noise { Estimate, Quality, Shortfall, find_shortfall }
+import ./noise { Estimate, Quality, Shortfall, are_settled, find_shortfall }
 import ./outliers { Evidence }
 import ./samples { Checked, Color }
 
@@ -17,11 +17,11 @@ pub type Tile {
   pub readonly canvas: Canvas,
   pub readonly pixels: List<Estimate>,
   pub readonly held: Held = Held.new(),
-  // What the last review found, if no sample has been accepted since.
+  // What the last review found, if no sample has been accepted or held since.
   known_shortfall: Shortfall? = none,
 }
   claim @pixels.size == @canvas.area.pixel_count()
-  claim @known_shortfall is none or identical(@known_shortfall, find_shortfall(@pixels, @quality))
+  claim @known_shortfall is none or identical(@known_shortfall, @shortfall())
   claim every sample in @held.samples { @canvas.area.has(sample.x.pixel, sample.y.pixel) }
   claim every sample in @canvas.samples { @canvas.area.has(sample.x.pixel, sample.y.pixel) }
   claim @stage is :sampling or @held.size == 0
@@ -29,7 +29,7 @@ pub type Tile {
   claim @canvas.sample_count == @pixels.sum(pixel => pixel.count)
   // **Enough samples.** A pixel's count is that of the accepted samples that fell in it.
   claim every index, pixel in @pixels { pixel.count == @canvas.samples_in(index) }
-  claim @stage is :sampling or every pixel in @pixels { pixel.is_settled(@quality) }
+  claim @stage is :sampling or @is_settled()
   // **No contamination.**
   claim if @stage is :finished(colors) { is_picture_of(colors, @canvas.area) }
   // **No contamination.** Its light and its noise only change when it accepts a sample.
@@ -45,9 +45,8 @@ pub fn Tile.is_sampling(self) -> Bool { @stage is :sampling }
 pub spec fn Tile.kept(self) -> Int { @canvas.sample_count + @held.size }
 pub spec fn Tile.is_finished(self) -> Bool { @stage is :finished(_) }
 
-pub spec fn Tile.is_settled(self) -> Bool {
-  every pixel in @pixels { pixel.is_settled(@quality) }
-}
+pub spec fn Tile.is_settled(self) -> Bool { are_settled(@pixels, @area(), @held, @quality) }
+pub fn Tile.shortfall(self) -> Shortfall? { find_shortfall(@pixels, @area(), @held, @quality) }
 
 // How many samples have been accepted in the same pixel as this one.
 pub spec fn Tile.accepted_with(self, sample: Checked) -> Int {
@@ -113,10 +112,10 @@ pub inline fn Tile.offer(edit self, sample: Checked, evidence: Evidence, kernel:
     identical(@canvas, old @canvas) and identical(@held.samples, (old @held).samples + [sample])
   }
 
+  @known_shortfall = none
   if evidence.supports(sample) {
     @canvas.spread(sample, kernel)
     @pixels[@canvas.area.index_of(sample.x.pixel, sample.y.pixel)].add(sample)
-    @known_shortfall = none
   } else {
     @held.push(sample)
   }
@@ -140,6 +139,7 @@ pub fn Tile.release(edit self, x: Int, y: Int, evidence: Evidence, kernel: Kerne
 
   if not @held.at(x, y).any(sample => evidence.supports(sample)) { return }
 
+  @known_shortfall = none
   removed = @held.remove_at(x, y)
   for at, sample in removed {
     invariant @kept() + removed.size - at == (old self).kept()
@@ -162,7 +162,7 @@ pub fn Tile.review(edit self) -> Shortfall? {
   claim (result is none) == @is_settled()
   claim (result is none) == not @is_sampling()
 
-  if @known_shortfall is none { @known_shortfall = find_shortfall(@pixels, @quality) }
+  if @known_shortfall is none { @known_shortfall = @shortfall() }
   if @known_shortfall is none {
     @stage = :waiting
     @held = Held.new()
