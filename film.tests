@@ -329,3 +329,75 @@ test "holding a sample unsettles a pixel that the last review found settled" {
   film.push(0, 0, [100.0])
   expect film.shortfalls().map(shortfall => shortfall.unsettled_pixels) == [2]
 }
+
+// Gives each of the tiles' pixels two samples of 1.
+fn Film.fill(edit self, tiles: [Size]) {
+  for tile in tiles { @cover(tile, [1.0, 1.0]) }
+}
+
+// The tiles that a review lists, and those that it finishes.
+fn Film.progress(edit self) -> (List<Size>, List<Size>) {
+  review = @review()
+  (review.work.map(item => item.tile), review.finished)
+}
+
+// Two tiles, of which the first has left the list, and holds a sample of 100 beside the second.
+fn highlight_at_edge() -> Film {
+  var film = Film.new(small(4, 1, 2))
+  film.fill([0])
+  film.push(1, 0, [100.0])
+  expect film.progress() == ([1], []) and film.tally().held == 1
+  film
+}
+
+test "a sample at a closed tile's edge waits for witnesses in the next tile" {
+  var film = highlight_at_edge()
+  expect film.add([at(1.5, 0.5, 100.0)]) == 1
+
+  film.push(2, 0, [100.0; 3])
+  film.push(3, 0, [1.0, 1.0])
+  expect film.tally()
+    == Tally { received: 11, accepted: 10, held: 0, rejected: Rejections { late: 1 } }
+  expect film.progress() == ([], [0, 1])
+  expect film.final_pixels(0) == [gray(1.0), gray(34.0)]
+  expect film.final_pixels(1) == [gray(100.0), gray(1.0)]
+}
+
+test "a sample at an edge is rejected once the next tile closes without a witness" {
+  var film = highlight_at_edge()
+  film.fill([1])
+  expect film.progress() == ([], [0, 1])
+  expect film.tally()
+    == Tally { received: 9, accepted: 8, held: 0, rejected: Rejections { uncorroborated: 1 } }
+  expect film.final_pixels(each(0, 1)) == [gray(1.0), gray(1.0)]
+}
+
+test "a sample that touches no other tile is rejected as its own closes" {
+  var film = Film.new(small(4, 1, 2))
+  film.fill([0])
+  film.push(0, 0, [100.0])
+  expect film.progress() == ([1], [0])
+  expect film.tally().held == 0 and film.tally().rejected == Rejections { uncorroborated: 1 }
+}
+
+test "a tile waits for a neighbor that holds a sample" {
+  var film = Film.new(Settings { ..small(8, 1, 2), filter: :gaussian, filter_radius: 1.5 })
+  film.fill([0, 1])
+  film.push(3, 0, [100.0])
+  expect film.progress() == ([2, 3], [])
+
+  film.fill([2])
+  expect film.progress() == ([3], [0, 1])
+  expect film.tally().held == 0 and film.tally().rejected == Rejections { uncorroborated: 1 }
+}
+
+test "a sample at a corner waits for the tile across it" {
+  var film = Film.new(small(4, 4, 2))
+  film.fill([0, 1, 2])
+  film.push(1, 1, [100.0])
+  expect film.progress() == ([3], [1, 2]) and film.tally().held == 1
+
+  film.push(2, 2, [100.0; 3])
+  expect film.progress() == ([3], [0])
+  expect film.final_pixels(0) == [gray(1.0), gray(1.0), gray(1.0), gray(34.0)]
+}

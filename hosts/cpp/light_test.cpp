@@ -57,9 +57,34 @@ void a_caustic_keeps_its_light() {
   EXPECT(std::abs(mean_of_render(caustic) - 0.5) < 0.02);
 }
 
+// Pushes all of each tile's samples at once, and gives the mean of the tiles' last columns.
+double mean_of_last_columns(bool reviews_each_tile) {
+  constexpr int side = 512, tile_size = 32;
+  film::Settings settings = film::default_settings(side, side);
+  settings.quality.min_samples = settings.quality.max_samples = 64;
+  film::Film film(settings);
+  std::mt19937 random;
+  Scene scene = [](double, double, double luck) { return luck < 0.004 ? 100 : 0; };
+  for (const film::Work &item : film.review().work) {
+    EXPECT(film.add(trace(scene, item.area, 72, random)) == 0);
+    if (reviews_each_tile) film.review();
+  }
+  EXPECT(film.review().work.empty() && film.tally().held == 0);
+
+  std::vector<film::Color> picture = film.preview();
+  double total = 0;
+  for (size_t at = tile_size - 1; at < picture.size(); at += tile_size) total += picture[at].red;
+  return total / (side * side / tile_size);
+}
+
+void a_review_after_each_tile_leaves_no_dark_grid() {
+  EXPECT(std::abs(mean_of_last_columns(true) - mean_of_last_columns(false)) < 1e-6);
+}
+
 }  // namespace
 
 int main() {
   each_star_that_is_hit_keeps_its_light();
   a_caustic_keeps_its_light();
+  a_review_after_each_tile_leaves_no_dark_grid();
 }
