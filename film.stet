@@ -104,6 +104,14 @@ pub type Film {
   claim every method {
     if (old self).holds_only_doubted() { @holds_only_doubted() }
   }
+  // **No early rejection.** A sample is kept for as long as a witness could arrive,
+  claim every sample: Checked {
+    if can_get_witness(@tiles, sample) { @keeps(sample) }
+  }
+  // and for good once it has its witnesses.
+  claim every method {
+    if (old self).holds_only_doubted() and (old self).keeps_all_believed() { @keeps_all_believed() }
+  }
   // **Enough samples.** The minimum stays what the caller set.
   claim every method { identical(@quality, old @quality) }
   // So do the other settings.
@@ -130,6 +138,28 @@ spec fn keeps_progress(before: [Tile], after: [Tile]) -> Bool {
 
 spec fn Film.holds_only_doubted(self) -> Bool {
   every tile in @tiles { tile.holds_only_doubted(@evidence) }
+}
+
+// The sample's pixel, or one of the eight around it, is in a tile that still takes samples.
+spec fn can_get_witness(tiles: [Tile], sample: Checked) -> Bool {
+  any tile in tiles {
+    tile.is_sampling() and tile.area().has_any_around(sample.x.pixel, sample.y.pixel)
+  }
+}
+
+// Its tile has the sample, accepted or held, as many times as `add` let it in.
+spec fn Film.keeps(self, sample: Checked) -> Bool {
+  every tile in @tiles {
+    if tile.area().has(sample.x.pixel, sample.y.pixel) {
+      tile.copies_of(sample) == sample.copies_in(@evidence.seen)
+    }
+  }
+}
+
+spec fn Film.keeps_all_believed(self) -> Bool {
+  every sample: Checked {
+    if @evidence.believes(sample) { @keeps(sample) }
+  }
 }
 
 // No corroborated sample is still held in this pixel.
@@ -160,7 +190,8 @@ proof fn released_everywhere(film: Film) {
 export fn Film.new(settings: Settings) -> Film {
   claim result.received == 0 and identical(result.quality, settings.quality)
   claim every tile in result.tiles { tile.is_sampling() }
-  claim result.holds_only_doubted() and result.evidence.seen.is_empty()
+  claim result.holds_only_doubted() and result.keeps_all_believed()
+  claim result.evidence.seen.is_empty()
   claim identical(result.evidence.rule, settings.outliers)
   claim result.grid.width == settings.width and result.grid.height == settings.height
   claim result.grid.tile_size == settings.tile_size

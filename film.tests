@@ -1,3 +1,5 @@
+import random
+
 import ./src/helpers { gray }
 
 fn at(x: F64, y: F64, level: F32) -> Sample { Sample { x, y, color: gray(level) } }
@@ -400,4 +402,38 @@ test "a sample at a corner waits for the tile across it" {
   film.push(2, 2, [100.0; 3])
   expect film.progress() == ([3], [0])
   expect film.final_pixels(0) == [gray(1.0), gray(1.0), gray(1.0), gray(34.0)]
+}
+
+test "the same samples give the same final picture, whenever the reviews come" (seed: u32) {
+  var rng = random.new(seed)
+  settings = Settings {
+    ..small(1 + rng.below(7), 1 + rng.below(5), 2 + rng.below(4)),
+    tile_size: 1 + rng.below(3),
+    filter: :gaussian,
+    filter_radius: 0.5 + F64(rng.below(3)),
+  }
+
+  // Each batch goes to a tile that's on the list, so no sample is late.
+  var often = Film.new(settings), once = Film.new(settings), work = often.review().work
+  while not work.is_empty() {
+    area = work[rng.below(work.size)].area
+    batch = List.filled_by(
+      3 * area.pixel_count(),
+      _ => at(
+        F64(area.left) + F64(area.width()) * rng.float(),
+        F64(area.top) + F64(area.height()) * rng.float(),
+        if rng.below(10) == 0 { F32(10 << rng.below(5)) } else { 1.0 },
+      ),
+    )
+
+    expect often.add(batch) == 0 and once.add(batch) == 0
+    work = often.review().work
+  }
+
+  expect once.review().work.is_empty() and once.tally() == often.tally()
+  for tile in 0..once.tiles.size {
+    wanted = once.final_pixels(tile) else panic("the work list is empty")
+    given = often.final_pixels(tile) else panic("the work list is empty")
+    for index, color in wanted { expect given[index].red.is_near(color.red, 1e-6 * color.red) }
+  }
 }

@@ -16,6 +16,11 @@ pub fn Area.height(self) -> Side { @bottom - @top }
 pub fn Area.pixel_count(self) -> Size { @width() * @height() }
 pub fn Area.has(self, x: Int, y: Int) -> Bool { @left <= x < @right and @top <= y < @bottom }
 
+// Whether the area has a pixel, or any of the eight around it.
+pub fn Area.has_any_around(self, x: Int, y: Int) -> Bool {
+  @left - 1 <= x <= @right and @top - 1 <= y <= @bottom
+}
+
 // Where a pixel is among the area's, when they're listed row by row.
 pub fn Area.index_of(self, x: Int, y: Int) -> Size {
   require @has(x, y)

@@ -125,15 +125,27 @@ fn Model.review(edit self) {
   }
 
   for index in 0..@entries.size {
-    if @entries[index].fate == :held and @closed.has(@tile_of(@entries[index].sample)) {
+    if @entries[index].fate == :held and not @is_by_open_pixel(@entries[index].sample) {
       @entries[index].fate = :uncorroborated
     }
   }
 }
 
-// No point that can still get a sample is within the radius of any of the tile's pixel centers.
+// Whether a sample's pixel, or one of the eight around it, is in a tile on the work list.
+fn Model.is_by_open_pixel(self, sample: Sample) -> Bool {
+  @pixels().any(((x, y)) => {
+    (x - whole(sample.x)).abs() <= 1
+      and (y - whole(sample.y)).abs() <= 1
+      and not @closed.has(@tile_at(x, y))
+  })
+}
+
+// No point of a tile that takes samples or holds one is within the radius of any of this tile's
+// pixel centers.
 fn Model.is_finished(self, tile: Int) -> Bool {
-  open = @pixels().filter(((x, y)) => not @closed.has(@tile_at(x, y)))
+  holding = @samples(:held).map(sample => @tile_of(sample))
+  open =
+    @pixels().filter(((x, y)) => not @closed.has(@tile_at(x, y)) or holding.has(@tile_at(x, y)))
   @pixels_of(tile).all(((x, y)) => open.all(((u, v)) => {
     F64(max((u - x).abs(), (v - y).abs())) - 0.5 >= @settings.filter_radius
   }))
