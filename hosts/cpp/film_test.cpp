@@ -69,7 +69,7 @@ void running_out_of_memory_loses_just_the_film() {
   EXPECT(throws<std::runtime_error>([&] { film.review(); }));
 }
 
-// One sample for each pixel, with more noise toward the right, and a few NaNs and fireflies.
+// One sample for each pixel, with more noise toward the right, and a few NaNs and bright ones.
 std::vector<film::Sample> rough_pass(film::Area area, std::mt19937 &random) {
   std::vector<film::Sample> batch;
   auto unit = [&] { return random() / 4294967296.0; };
@@ -88,7 +88,9 @@ void threads_add_and_review_at_once() {
   film::Settings settings = film::default_settings(100, 60);
   settings.tile_size = 16;
   film::Film film(settings);
-  std::atomic<int64_t> pushed{0}, refused{0};
+  // The passes' bright samples may all find witnesses in time, but this one can't.
+  EXPECT(film.add({{15.5, 15.5, {1e9, 1e9, 1e9}}}) == 0);
+  std::atomic<int64_t> pushed{1}, refused{0};
   std::mutex finals_mutex;
   std::map<int64_t, film::FinalTile> finals;
 
