@@ -1,9 +1,7 @@
 # Notes
 
 ## Open questions
-SPEC.md is a short brief. These are the readings that the library follows until the owner says otherwise.
-
-- **Should a held sample at a tile's edge wait for the next tile?** It doesn't, though a witness could still arrive there. So a highlight that lies across an edge can lose one side, if a review comes between the two tiles' samples. The alternative is to hold it until the neighbors close, which would delay final tiles.
+None.
 
 ## Rules that always hold
 1. **Counted once.** Every sample that I push is counted exactly once, as accepted, held or rejected.
@@ -13,6 +11,7 @@ SPEC.md is a short brief. These are the readings that the library follows until 
 5. **No seams.** A sample near a tile's edge lights the pixels on both sides, and a tile isn't finished while a neighbor could still light it.
 6. **No lone fireflies.** An extremely bright sample stays out of the picture until others corroborate it, and goes in once they do.
 7. **Time for witnesses.** No tile leaves the work list while one of its pixels holds a sample and is below `max_samples`.
+8. **No early rejection.** A sample is only rejected as uncorroborated once no witness can arrive any more. So when none is late, the same samples give the same final picture, but for rounding, whenever the reviews came.
 
 ## Other rules
 - The minimum is for each pixel, and counts accepted samples. A pixel that only gets invalid ones keeps its tile on the work list, so a renderer needs its own limit on passes.
@@ -21,10 +20,13 @@ SPEC.md is a short brief. These are the readings that the library follows until 
 - A renderer should spread its samples evenly within a tile. Uneven ones are taken, but a pixel leans toward a neighbor in its tile that has more.
 - Only `review` closes or finishes tiles, so a tile takes any number of samples between two reviews.
 - A sample for a tile that has left the work list is rejected as late. It lights no neighbor, and corroborates nothing.
+- A tile never returns to the work list, even if it then accepts a sample that it held.
+- A held sample is rejected as uncorroborated by the first review whose work list has neither its own tile nor that of any of the eight pixels around it.
+- After a review, a tile is finished exactly when no tile within the filter's reach, itself included, takes samples or holds one. An empty work list means that every tile is finished and nothing is held.
 - The picture includes its top and left edges, and not the other two. A sample outside it is rejected, even if the filter would reach in. One that's both invalid and outside counts as invalid.
 - Positions are rounded to 1/256 of a pixel for weighting.
 - Along an edge, each tile counts by how much of the pixel's filter lies over it, however many samples it has. A tile with no sample that lights the pixel is left out.
-- A held sample is accepted by the end of the batch that corroborates it. Until then it counts toward neither its pixel's minimum nor its noise.
+- A held sample is accepted by the end of the batch that corroborates it, even if its tile has left the work list. Until then it counts toward neither its pixel's minimum nor its noise.
 - A pixel that holds a sample and is below `max_samples` counts among its tile's unsettled pixels, with its accepted count and its usual noise.
 - A witness may be accepted, held or since rejected as uncorroborated, and may be in another tile.
 - A pixel with one sample has infinite noise, so it needs a second unless `max_samples` is 1 or `noise_target` is infinite.

@@ -92,6 +92,8 @@ The defaults suit a scene in which white is about 1.
 
 A pixel that holds a sample needs more samples, however low its noise, until it holds none or has `max_samples` accepted. So one true firefly can cost its tile `max_samples` for each pixel, which with the defaults is 64 times the minimum. Such a tile may be listed with a noise of 0.
 
+A sample at a tile's edge stays held after its tile leaves the work list, for as long as a witness could arrive in the next tile. So a firefly there also delays its own final tile, and those within the filter's reach. In return, if no sample is late, the same samples give the same final picture, but for rounding, whenever you review.
+
 A small or rare light, such as a star or a caustic, can still be lost in two ways:
 - No sample hits it before its tile leaves the work list. Raise `min_samples`.
 - It has too few witnesses by `max_samples`. Raise that, or raise `threshold` above the light.
@@ -101,17 +103,19 @@ With the defaults, a sample takes about 60 ns on one server core when batches go
 ## What's proved
 These hold for all settings and any series of calls. The proofs cover the Stet library, and not the C++ class over it.
 
-- **Counted once.** Accepted, held and rejected samples always add up to the number pushed. `add` rejects just the samples that are invalid, are outside the picture or fall in a tile that has left the work list, and returns how many those were. Each other sample is in its own tile exactly once, accepted or held, for as long as that tile takes samples. Whether a valid sample's rejection is counted as outside, late or uncorroborated is only tested.
+- **Counted once.** Accepted, held and rejected samples always add up to the number pushed. `add` rejects just the samples that are invalid, are outside the picture or fall in a tile that has left the work list, and returns how many those were. Each other sample is in its own tile exactly once, accepted or held, for as long as a witness for it could arrive. Whether a valid sample's rejection is counted as outside, late or uncorroborated is only tested.
 - **No contamination.** `add` counts a sample with a NaN, an infinity or a negative channel as invalid, and never accepts it, holds it or takes it as a witness. A tile's light and noise only change when it accepts a sample. Every channel of a preview or a final tile is finite and not negative. That a batch gives exactly the same picture with and without its invalid samples is only tested.
 - **Enough samples.** At least `min_samples` accepted samples fell in each pixel of a final tile.
 - **Final is final.** Once `final_tile` gives a tile, it gives the same one after any later call. That previews show those same pixels is only tested.
-- **Tiles wait for their neighbors.** After a review, a tile is finished exactly when none within the filter's reach still takes samples, and that reach covers `filter_radius`. That it's no wider than it needs to be, and that neighbors' light is blended without a seam, is only tested.
+- **Tiles wait for their neighbors.** After a review, a tile is finished exactly when none within the filter's reach, itself included, takes samples or holds one, and that reach covers `filter_radius`. That it's no wider than it needs to be, and that neighbors' light is blended without a seam, is only tested.
 - **No lone fireflies.** Every accepted sample that's brighter than the threshold has its witnesses among the samples that `add` let in. No sample is still held when a call returns if it has them, in whichever tile, or needs none.
-- **Reviews.** `finished` lists just the tiles that this review finished, each once and by rising number, and no other call finishes one. A tile is on the work list exactly when one of its pixels needs more samples. It's there once, with its own area and an up-to-date shortfall, and if the list is empty, every tile is finished. The measure of noise, the numbers in a shortfall and the list's order are only tested.
+- **Time for witnesses.** No tile leaves the work list while one of its pixels holds a sample and has fewer than `max_samples` accepted.
+- **No early rejection.** A sample without its witnesses stays held exactly as long as its pixel, or one of the eight around it, is in a tile on the work list. The accepted samples are always just those that `add` let in and that have their witnesses or need none, whenever the reviews came. That they then give the same colors, but for rounding, is only tested.
+- **Reviews.** `finished` lists just the tiles that this review finished, each once and by rising number, and no other call finishes one. A tile is on the work list exactly when one of its pixels needs more samples. It's there once, with its own area and an up-to-date shortfall, and once it has left, it never returns. If the list is empty, every tile is finished and nothing is held. The measure of noise, the numbers in a shortfall and the list's order are only tested.
 - No index or sum goes out of range, short of 2^56 samples.
 
 No proof says which color a pixel gets. That, and the rest of what's only tested above, is checked by examples, by generated batches and against a slow model (tests/model.tests). The model renders small pictures to their end, with every filter, tiles of up to 32 pixels and radii of up to 16.
 
-test/hosts.sh tests the C++ class, with four threads at once, too little memory and a 4K frame, and checks that small batches and large tiles don't slow `add` much. It also runs the demo, and the example above, both as written and with a pixel that only gets NaNs.
+test/hosts.sh tests the C++ class, with four threads at once, too little memory and a 4K frame, and checks that small batches and large tiles don't slow `add` much. It checks that stars and a caustic keep their light, and that reviews leave no dark grid. It also runs the demo, and the example above, both as written and with a pixel that only gets NaNs.
 
 Two things are checked at run time, as a film is made: the settings, and that each of the filter's weights is from 0 to 1, which the proof of finite pixels relies on.

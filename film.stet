@@ -6,6 +6,7 @@ must only panic explicitly
 import ./src/canvas { Blend, is_picture_of }
 import ./src/filters { Filter, Kernel, Radius }
 import ./src/grid { Area, Coordinate, Grid, Side }
+import ./src/held { is_beside }
 import ./src/noise { Quality, Shortfall }
 import ./src/outliers { Evidence, Outliers, is_around }
 import ./src/samples { Checked, Color, Sample }
@@ -44,7 +45,7 @@ pub data Rejections {
   outside: Size = 0,
   // Its tile had already left the work list.
   late: Size = 0,
-  // It was still held when its tile left the work list.
+  // It was still held when no witness could arrive any more.
   uncorroborated: Size = 0,
 }
 
@@ -90,10 +91,10 @@ pub type Film {
   claim every method {
     every index, tile in old @tiles { @tiles[index].only_changed_by_accepting(tile) }
   }
-  // **No seams.** No tile that still takes samples is within reach of a finished one.
+  // **No seams.** No tile that takes samples or holds one is within reach of a finished one.
   claim every tile in @tiles {
     every other in @tiles {
-      if tile.is_finished() and other.is_sampling() {
+      if tile.is_finished() and other.can_gain_light() {
         not tile.area().is_near(other.area(), @kernel.reach)
       }
     }
@@ -112,6 +113,8 @@ pub type Film {
   claim every method {
     if (old self).holds_only_doubted() and (old self).keeps_all_believed() { @keeps_all_believed() }
   }
+  // No sample is held any longer than a witness could arrive.
+  claim every tile in @tiles { is_hopeful(tile, @tiles) }
   // **Enough samples.** The minimum stays what the caller set.
   claim every method { identical(@quality, old @quality) }
   // So do the other settings.
@@ -123,15 +126,17 @@ pub type Film {
   // **Final is final.**
   claim every method { keeps_progress(old @tiles, @tiles) }
   // Only a review closes or finishes a tile.
-  claim every method except [review, find_work, finish_tiles, finish_if_ready] {
+  claim every method except [review, find_work, review_tile, finish_tiles, finish_if_ready] {
     every index, tile in old @tiles { identical(@tiles[index].stage, tile.stage) }
   }
 
-// A tile that had stopped sampling has gained no light, and a finished one hasn't changed at all.
+// A tile that had stopped sampling hasn't started again, and has gained no light unless it held a
+// sample. A finished one hasn't changed at all.
 spec fn keeps_progress(before: [Tile], after: [Tile]) -> Bool {
   after.size == before.size and every index, tile in before {
-    (tile.is_sampling()
-        or (not after[index].is_sampling() and identical(after[index].canvas, tile.canvas)))
+    (tile.is_sampling() or not after[index].is_sampling())
+      and (tile.can_gain_light()
+        or (not after[index].can_gain_light() and identical(after[index].canvas, tile.canvas)))
       and (not tile.is_finished() or identical(after[index], tile))
   }
 }
@@ -142,6 +147,8 @@ spec fn Film.holds_only_doubted(self) -> Bool {
 
 // The sample's pixel, or one of the eight around it, is in a tile that still takes samples.
 spec fn can_get_witness(tiles: [Tile], sample: Checked) -> Bool {
+  opaque
+
   any tile in tiles {
     tile.is_sampling() and tile.area().has_any_around(sample.x.pixel, sample.y.pixel)
   }
@@ -184,6 +191,18 @@ proof fn released_everywhere(film: Film) {
           not film.evidence.believes(sample)
         }
     }
+  }
+}
+
+// **No early rejection.** Which samples are in the picture depends only on which `add` let in, and
+// not on when the reviews came. A new film meets this `require`, and every method keeps it true.
+pub proof fn shows_just_the_believed(film: Film, sample: Checked) {
+  require film.holds_only_doubted(), film.keeps_all_believed()
+
+  claim every tile in film.tiles {
+    is_shown = tile.area().has(sample.x.pixel, sample.y.pixel) and film.evidence.believes(sample)
+    sample.copies_in(tile.canvas.samples)
+      == if is_shown { sample.copies_in(film.evidence.seen) } else { 0 }
   }
 }
 
@@ -269,6 +288,41 @@ inline fn Film.receive(edit self, sample: Sample) {
       if @tiles[index].is_sampling() {
         is_news = @evidence.record(checked)
         @tiles[index].offer(checked, @evidence, @kernel)
+        prove every at, tile in @tiles {
+          at == index
+            or (identical(tile, (old @tiles)[at])
+              and not tile.area().has(checked.x.pixel, checked.y.pixel))
+        }
+
+        prove every at, tile in @tiles { has_taken(tile, (old @tiles)[at], checked) }
+        prove every at, tile in @tiles { tile.accounts_for(@evidence.seen) } by {
+          still_accounts_for(tile, (old @tiles)[at], (old @evidence).seen, checked)
+        }
+
+        prove every other: Checked {
+          can_get_witness(@tiles, other) == can_get_witness(old @tiles, other)
+        }
+
+        prove every other: Checked {
+          if is_around(checked, other.x.pixel, other.y.pixel) { can_get_witness(@tiles, other) }
+        }
+
+        prove every other: Checked {
+          if (old self).keeps(other) { @keeps(other) }
+        }
+
+        prove every tile in @tiles { is_hopeful(tile, @tiles) }
+        prove if (old self).keeps_all_believed() { @keeps_all_believed() }
+        prove if (old self).holds_only_doubted() {
+          every tile in @tiles {
+            every other in tile.held.samples {
+              if @evidence.believes(other) {
+                is_news and is_around(checked, other.x.pixel, other.y.pixel)
+              }
+            }
+          }
+        }
+
         if is_news { @release_around(checked) }
       } else {
         @rejected.late += 1
@@ -277,9 +331,27 @@ inline fn Film.receive(edit self, sample: Sample) {
   }
 }
 
+// The tile has one more copy of the sample if that fell in it, and otherwise the same samples.
+spec fn has_taken(tile: Tile, before: Tile, sample: Checked) -> Bool {
+  tile.area() == before.area()
+    and tile.is_sampling() == before.is_sampling()
+    and every other: Checked {
+      tile.copies_of(other)
+        == before.copies_of(other)
+          + Int(identical(other, sample) and tile.area().has(sample.x.pixel, sample.y.pixel))
+    }
+}
+
+proof fn still_accounts_for(tile: Tile, before: Tile, seen: [Checked], sample: Checked) {
+  require before.accounts_for(seen), has_taken(tile, before, sample)
+
+  claim tile.accounts_for(seen + [sample])
+}
+
 // A sample can corroborate one in the next pixel, which may be in another tile.
 fn Film.release_around(edit self, witness: Checked) {
   claim if (old self).is_released_except_around(witness) { @holds_only_doubted() }
+  claim if (old self).keeps_all_believed() { @keeps_all_believed() }
 
   for y in max(witness.y.pixel - 1, 0)..min(witness.y.pixel + 2, @grid.height) {
     for x in max(witness.x.pixel - 1, 0)..min(witness.x.pixel + 2, @grid.width) {
@@ -292,6 +364,7 @@ fn Film.release_around(edit self, witness: Checked) {
 
       invariant every index, tile in old @tiles { @tiles[index].only_changed_by_accepting(tile) }
       invariant if (old self).holds_only_doubted() { @holds_only_doubted() }
+      invariant if (old self).keeps_all_believed() { @keeps_all_believed() }
 
       @release_at(x, y)
     }
@@ -303,6 +376,7 @@ fn Film.release_around(edit self, witness: Checked) {
 fn Film.release_at(edit self, x: Coordinate, y: Coordinate) {
   require x < @grid.width, y < @grid.height
 
+  claim if (old self).keeps_all_believed() { @keeps_all_believed() }
   claim @is_released_at(x, y)
   claim every v in 0..@grid.height {
     every u in 0..@grid.width {
@@ -314,11 +388,12 @@ fn Film.release_at(edit self, x: Coordinate, y: Coordinate) {
 }
 
 // Decides which tiles need more samples. The others take no more from now on, and each is finished
-// once no tile that's still sampling can light it.
+// once no tile that takes samples or holds one can light it. A held sample is rejected once no tile
+// that takes samples has its pixel, or any of the eight around it.
 export fn Film.review(edit self) -> Review {
   claim every index, tile in @tiles { is_listed(result.work, index) == not tile.is_settled() }
   claim if result.work.is_empty() {
-    every tile in @tiles { tile.is_finished() }
+    every tile in @tiles { tile.is_finished() and tile.held.size == 0 }
   }
 
   // **Time for witnesses.** A tile stays on the list for the sake of each sample that it holds.
@@ -337,6 +412,14 @@ export fn Film.review(edit self) -> Review {
   claim every index, tile in old @tiles { identical(@tiles[index].canvas, tile.canvas) }
 
   work = @find_work()
+  prove if work.is_empty() {
+    every tile in @tiles { not tile.can_gain_light() }
+  } by {
+    prove every tile in @tiles { not tile.is_sampling() }
+    prove every sample: Checked { not can_get_witness(@tiles, sample) }
+    prove every tile in @tiles { tile.held.samples.first() is none }
+  }
+
   Review { work, finished: @finish_tiles() }
 }
 
@@ -344,8 +427,12 @@ spec fn Film.can_still_light(self, area: Area) -> Bool {
   opaque
 
   any tile in @tiles {
-    tile.is_sampling() and area.is_near(tile.area(), @kernel.reach)
+    tile.can_gain_light() and area.is_near(tile.area(), @kernel.reach)
   }
+}
+
+spec fn is_hopeful(tile: Tile, tiles: [Tile]) -> Bool {
+  every sample in tile.held.samples { can_get_witness(tiles, sample) }
 }
 
 spec fn is_listed(work: [Work], tile: Int) -> Bool {
@@ -388,23 +475,148 @@ fn Film.find_work(edit self) -> List<Work> {
     is_listed(result, index) == tile.is_sampling() and tile.is_sampling() != tile.is_settled()
   }
 
+  claim every index, tile in old @tiles { @tiles[index].is_sampling() or tile.is_settled() }
+
   var work = List<Work>()
   for index in 0..@tiles.size {
-    invariant every item in work { item.tile < index }
+    invariant every item in work {
+      item.tile < index and item.describes(@tiles) and @tiles[item.tile].is_sampling()
+    }
 
-    edit tile = @tiles[index]
-    if not tile.is_sampling() { continue }
+    invariant lists_no_tile_twice(work)
+    invariant every at in 0..index { is_listed(work, at) == @tiles[at].is_sampling() }
+    invariant every at in 0..index { @tiles[at].is_sampling() != @tiles[at].is_settled() }
+    invariant every at, tile in old @tiles { @tiles[at].is_sampling() or tile.is_settled() }
+    invariant every at, tile in old @tiles {
+      if at >= index and tile.is_sampling() { identical(@tiles[at], tile) }
+    }
 
-    held = tile.held.size
-    if tile.review() is some(shortfall) {
-      work.push(Work { tile: index, area: tile.area(), shortfall })
-    } else {
-      @rejected.uncorroborated += held
+    invariant every at, tile in old @tiles {
+      @tiles[at].is_finished() == tile.is_finished() and identical(@tiles[at].canvas, tile.canvas)
+    }
+
+    if @tiles[index].is_sampling() and @review_tile(index) is some(shortfall) {
+      work.push(Work { tile: index, area: @tiles[index].area(), shortfall })
     }
   }
 
   work.sort_by(item => -item.shortfall.worst_noise)
   work
+}
+
+// Returns what a tile still lacks. If that's nothing, it closes the tile, and rejects the samples
+// in and around it that no witness can reach any more.
+fn Film.review_tile(edit self, index: Size) -> Shortfall? {
+  require index < @tiles.size, @tiles[index].is_sampling()
+
+  claim identical(@evidence, old @evidence)
+  claim (result is not none) == @tiles[index].is_sampling()
+  claim if result is not none {
+    identical(result, @tiles[index].shortfall()) and not @tiles[index].is_settled()
+  }
+
+  claim if result is none { (old @tiles)[index].is_settled() }
+  claim every at, tile in old @tiles {
+    identical(@tiles[at].canvas, tile.canvas) and @tiles[at].is_finished() == tile.is_finished()
+  }
+
+  claim every at, tile in old @tiles {
+    at == index
+      or if tile.is_sampling() { identical(@tiles[at], tile) } else { not @tiles[at].is_sampling() }
+  }
+
+  if @tiles[index].review() is some(shortfall) { return shortfall }
+
+  spec closed = @tiles
+  area = @tiles[index].area()
+  prove every sample: Checked {
+    can_get_witness(old @tiles, sample)
+      == (can_get_witness(closed, sample) or area.has_any_around(sample.x.pixel, sample.y.pixel))
+  }
+
+  prove every tile in closed { is_hopeful(tile, closed) or area.is_near(tile.area(), 1) }
+  prove every tile in closed { tile.accounts_for(@evidence.seen) }
+  @rejected.uncorroborated += reject_around(edit @tiles, @grid, area)
+  prove every sample: Checked {
+    can_get_witness(@tiles, sample) == can_get_witness(closed, sample)
+  }
+
+  prove every tile in @tiles { is_hopeful(tile, closed) } by { cases area.is_near(tile.area(), 1) }
+
+  prove every at, tile in @tiles {
+    every sample: Checked {
+      if (old self).holds_only_doubted() and @evidence.believes(sample) {
+        tile.copies_of(sample) == (old @tiles)[at].copies_of(sample)
+      }
+    }
+  }
+
+  none
+}
+
+// Rejects the samples that the closed tiles around an area hold, if no witness can reach them.
+// Returns how many those were.
+fn reject_around(edit tiles: [Tile], grid: Grid, area: Area) -> Int {
+  proved require are_laid_out(tiles, grid), tiles.sum(tile => tile.kept()) <= 1 << 56
+
+  claim result >= 0
+    and tiles.sum(tile => tile.kept()) + result == (old tiles).sum(tile => tile.kept())
+  claim every at, tile in tiles { has_only_lost_hopeless(tile, (old tiles)[at], old tiles) }
+  claim every tile in tiles {
+    if area.is_near(tile.area(), 1) { is_hopeful(tile, old tiles) }
+  }
+
+  var rejected = 0
+  around = grid.tiles_near(area, 1)
+  for step, near in around {
+    invariant rejected >= 0
+      and tiles.sum(tile => tile.kept()) + rejected == (old tiles).sum(tile => tile.kept())
+    invariant every at, tile in tiles { has_only_lost_hopeless(tile, (old tiles)[at], old tiles) }
+    invariant every done in around[..step] { is_hopeful(tiles[done], old tiles) }
+
+    if tiles[near].is_sampling() or tiles[near].held.size == 0 { continue }
+    prove every sample: Checked {
+      can_get_witness(tiles, sample) == can_get_witness(old tiles, sample)
+    }
+
+    open = open_areas_around(tiles[near].area(), grid, tiles)
+    rejected += tiles[near].reject_hopeless(open)
+  }
+
+  rejected
+}
+
+spec fn are_laid_out(tiles: [Tile], grid: Grid) -> Bool {
+  tiles.size == grid.tile_count() and every index, tile in tiles { tile.area() == grid.area(index) }
+}
+
+spec fn has_only_lost_hopeless(tile: Tile, before: Tile, tiles: [Tile]) -> Bool {
+  identical(tile.canvas, before.canvas)
+    and identical(tile.pixels, before.pixels)
+    and identical(tile.quality, before.quality)
+    and identical(tile.stage, before.stage)
+    and (before.stage is :waiting or identical(tile, before))
+    and tile.held.size <= before.held.size
+    and tile.holds_nothing_new(before)
+    and every sample: Checked {
+      tile.copies_of(sample) == before.copies_of(sample)
+        or (tile.copies_of(sample) < before.copies_of(sample)
+          and sample.copies_in(before.held.samples) > 0
+          and not can_get_witness(tiles, sample))
+    }
+}
+
+// The areas of the tiles that touch an area and still take samples.
+fn open_areas_around(area: Area, grid: Grid, tiles: [Tile]) -> List<Area> {
+  proved require are_laid_out(tiles, grid)
+
+  claim every sample: Checked {
+    if area.has(sample.x.pixel, sample.y.pixel) {
+      is_beside(result, sample) == can_get_witness(tiles, sample)
+    }
+  }
+
+  grid.tiles_near(area, 1).filter(near => tiles[near].is_sampling()).map(near => tiles[near].area())
 }
 
 fn Film.finish_tiles(edit self) -> List<Size> {
@@ -413,9 +625,10 @@ fn Film.finish_tiles(edit self) -> List<Size> {
   claim every index, tile in old @tiles {
     @tiles[index].is_sampling() == tile.is_sampling()
       and identical(@tiles[index].pixels, tile.pixels)
+      and if tile.is_sampling() { identical(@tiles[index], tile) }
   }
 
-  claim if every tile in old @tiles { not tile.is_sampling() } {
+  claim if every tile in old @tiles { not tile.can_gain_light() } {
     every tile in @tiles { tile.is_finished() }
   }
 
@@ -457,7 +670,9 @@ fn Film.finish_if_ready(edit self, index: Size) -> Bool {
 
   if @tiles[index].stage is not :waiting { return false }
   area = @tiles[index].area()
-  if @grid.tiles_near(area, @kernel.reach).any(near => @tiles[near].is_sampling()) { return false }
+  if @grid.tiles_near(area, @kernel.reach).any(near => @tiles[near].can_gain_light()) {
+    return false
+  }
 
   colors = @develop(area)
   @tiles[index].finish(colors)

@@ -62,6 +62,48 @@ pub fn Held.remove_at(edit self, x: Int, y: Int) -> List<Checked> {
   removed
 }
 
+// Drops the samples that have no pixel of any of the areas around them.
+pub fn Held.keep_beside(edit self, areas: [Area]) {
+  claim every sample: Checked {
+    sample.copies_in(@samples)
+      == if is_beside(areas, sample) { sample.copies_in(old @samples) } else { 0 }
+  }
+
+  claim every sample in @samples { is_beside(areas, sample) }
+  claim @has_nothing_new(old self) and @size <= old @size
+
+  pixels = @by_pixel.keys()
+  prove every sample in @samples { pixels.has((sample.x.pixel, sample.y.pixel)) } by {
+    prove not @at(sample.x.pixel, sample.y.pixel).is_empty()
+  }
+
+  for at, (x, y) in pixels {
+    invariant @has_nothing_new(old self) and @size <= old @size
+    invariant every sample in @samples {
+      is_beside(areas, sample) or pixels[at..].has((sample.x.pixel, sample.y.pixel))
+    }
+
+    invariant every sample: Checked {
+      sample.copies_in(@samples) <= sample.copies_in(old @samples)
+        and if is_beside(areas, sample) {
+          sample.copies_in(@samples) == sample.copies_in(old @samples)
+        }
+    }
+
+    if not areas.any(area => area.has_any_around(x, y)) { _ = @remove_at(x, y) }
+  }
+}
+
+pub spec fn Held.has_nothing_new(self, before: Held) -> Bool {
+  every sample in @samples {
+    any earlier in before.samples { identical(earlier, sample) }
+  }
+}
+
+pub spec fn is_beside(areas: [Area], sample: Checked) -> Bool {
+  any area in areas { area.has_any_around(sample.x.pixel, sample.y.pixel) }
+}
+
 spec fn only(samples: [Checked], x: Int, y: Int) -> [Checked] {
   samples.filter(sample => sample.is_in(x, y))
 }

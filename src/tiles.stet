@@ -3,12 +3,13 @@
 import ./canvas { Canvas, is_picture_of }
 import ./filters { Kernel, Reach }
 import ./grid { Area }
-import ./held { Held }
+import ./held { Held, is_beside }
 import ./noise { Estimate, Quality, Shortfall, are_settled, find_shortfall }
 import ./outliers { Evidence }
 import ./samples { Checked, Color }
 
-// A tile that has had enough samples takes no more, and waits for its neighbors.
+// A tile that has had enough samples takes no more, and waits for its neighbors. Their samples may
+// still corroborate one that it holds.
 pub type Stage = sampling | waiting | finished(List<Color>)
 
 pub type Tile {
@@ -24,7 +25,7 @@ pub type Tile {
   claim @known_shortfall is none or identical(@known_shortfall, @shortfall())
   claim every sample in @held.samples { @canvas.area.has(sample.x.pixel, sample.y.pixel) }
   claim every sample in @canvas.samples { @canvas.area.has(sample.x.pixel, sample.y.pixel) }
-  claim @stage is :sampling or @held.size == 0
+  claim not @is_finished() or @held.size == 0
   // **Counted once.** Each sample on the canvas counts toward one pixel.
   claim @canvas.sample_count == @pixels.sum(pixel => pixel.count)
   // **Enough samples.** A pixel's count is that of the accepted samples that fell in it.
@@ -42,10 +43,16 @@ pub fn Tile.new(area: Area, reach: Reach, quality: Quality) -> Tile {
 
 pub fn Tile.area(self) -> Area { @canvas.area }
 pub fn Tile.is_sampling(self) -> Bool { @stage is :sampling }
+pub fn Tile.can_gain_light(self) -> Bool { @is_sampling() or @held.size > 0 }
 pub spec fn Tile.kept(self) -> Int { @canvas.sample_count + @held.size }
 pub spec fn Tile.is_finished(self) -> Bool { @stage is :finished(_) }
 
-pub spec fn Tile.is_settled(self) -> Bool { are_settled(@pixels, @area(), @held, @quality) }
+// No pixel needs more samples, either for its noise or for a sample that it holds.
+pub spec fn Tile.is_settled(self) -> Bool {
+  (every pixel in @pixels { pixel.is_settled(@quality, false) })
+    and every sample in @held.samples { @accepted_with(sample) >= @quality.max_samples }
+}
+
 pub fn Tile.shortfall(self) -> Shortfall? { find_shortfall(@pixels, @area(), @held, @quality) }
 
 // How many samples have been accepted in the same pixel as this one.
@@ -88,15 +95,15 @@ pub spec fn Tile.is_released_at(self, x: Int, y: Int, evidence: Evidence) -> Boo
   every sample in @held.samples { not (sample.is_in(x, y) and evidence.believes(sample)) }
 }
 
-spec fn Tile.holds_nothing_new(self, before: Tile) -> Bool {
-  every sample in @held.samples {
-    any earlier in before.held.samples { identical(earlier, sample) }
-  }
+pub spec fn Tile.holds_nothing_new(self, before: Tile) -> Bool {
+  @held.has_nothing_new(before.held)
 }
 
 // Accepts a sample if the evidence supports it, and otherwise holds it.
 pub inline fn Tile.offer(edit self, sample: Checked, evidence: Evidence, kernel: Kernel) {
-  require @is_sampling(), @area().has(sample.x.pixel, sample.y.pixel), kernel.reach == @canvas.reach
+  require @area().has(sample.x.pixel, sample.y.pixel), kernel.reach == @canvas.reach
+  proved require @is_sampling()
+    or (@stage is :waiting and @accepted_with(sample) >= @quality.max_samples)
   require @area().right <= evidence.width, @area().bottom <= evidence.height
 
   // **Counted once.**
@@ -131,7 +138,7 @@ pub fn Tile.release(edit self, x: Int, y: Int, evidence: Evidence, kernel: Kerne
   claim every sample: Checked { @copies_of(sample) == (old self).copies_of(sample) }
 
   // **Final is final.**
-  claim (old self).is_sampling() or identical(self, old self)
+  claim (old self).can_gain_light() or identical(self, old self)
 
   // **No lone fireflies.**
   claim if (old self).shows_only_believed(evidence) { @shows_only_believed(evidence) }
@@ -154,26 +161,61 @@ pub fn Tile.release(edit self, x: Int, y: Int, evidence: Evidence, kernel: Kerne
   }
 }
 
-// Returns what the tile still lacks. If that's nothing, it stops taking samples, and drops those
-// that it holds.
+// Returns what the tile still lacks. If that's nothing, it stops taking samples.
 pub fn Tile.review(edit self) -> Shortfall? {
   require @is_sampling()
 
   claim (result is none) == @is_settled()
   claim (result is none) == not @is_sampling()
 
+  proof settled_by_pixel(self)
   if @known_shortfall is none { @known_shortfall = @shortfall() }
-  if @known_shortfall is none {
-    @stage = :waiting
-    @held = Held.new()
-  }
-
+  if @known_shortfall is none { @stage = :waiting }
   @known_shortfall
 }
 
-pub fn Tile.finish(edit self, take colors: List<Color>) {
+proof fn settled_by_pixel(tile: Tile) {
+  spec area = tile.area()
+  claim tile.is_settled() == are_settled(tile.pixels, area, tile.held, tile.quality)
+
+  prove every sample in tile.held.samples {
+    index = area.index_of(sample.x.pixel, sample.y.pixel)
+    tile.held.has_any_in(area, index) and tile.pixels[index].count == tile.accepted_with(sample)
+  }
+
+  prove every index, pixel in tile.pixels {
+    if tile.held.has_any_in(area, index) {
+      any sample in tile.held.samples { tile.accepted_with(sample) == pixel.count }
+    }
+  }
+}
+
+// Drops the held samples that no sample in the `open` areas could be a witness for, and returns
+// how many those were.
+pub fn Tile.reject_hopeless(edit self, open: [Area]) -> Size {
   require @stage is :waiting
+
+  claim @kept() + result == (old self).kept()
+  claim every sample: Checked {
+    if is_beside(open, sample) {
+      @copies_of(sample) == (old self).copies_of(sample)
+    } else {
+      @copies_of(sample) == sample.copies_in(@canvas.samples)
+    }
+  }
+
+  claim @holds_nothing_new(old self) and every sample in @held.samples { is_beside(open, sample) }
+
+  before = @held.size
+  @known_shortfall = none
+  @held.keep_beside(open)
+  before - @held.size
+}
+
+pub fn Tile.finish(edit self, take colors: List<Color>) {
+  require @stage is :waiting, @held.size == 0
   proved require is_picture_of(colors, @area())
 
   @stage = :finished(colors)
+  @held = Held.new()  // This frees the room that its samples took.
 }
