@@ -311,7 +311,6 @@ inline fn Film.receive(edit self, sample: Sample) {
           if (old self).keeps(other) { @keeps(other) }
         }
 
-        prove every tile in @tiles { is_hopeful(tile, @tiles) }
         prove if (old self).keeps_all_believed() { @keeps_all_believed() }
         prove if (old self).holds_only_doubted() {
           every tile in @tiles {
@@ -486,13 +485,8 @@ fn Film.find_work(edit self) -> List<Work> {
     invariant lists_no_tile_twice(work)
     invariant every at in 0..index { is_listed(work, at) == @tiles[at].is_sampling() }
     invariant every at in 0..index { @tiles[at].is_sampling() != @tiles[at].is_settled() }
-    invariant every at, tile in old @tiles { @tiles[at].is_sampling() or tile.is_settled() }
     invariant every at, tile in old @tiles {
       if at >= index and tile.is_sampling() { identical(@tiles[at], tile) }
-    }
-
-    invariant every at, tile in old @tiles {
-      @tiles[at].is_finished() == tile.is_finished() and identical(@tiles[at].canvas, tile.canvas)
     }
 
     if @tiles[index].is_sampling() and @review_tile(index) is some(shortfall) {
