@@ -3,6 +3,8 @@
 // A panic would cost the caller its whole render, so each index and sum has to be proved.
 must only panic explicitly
 
+part src/proofs/film
+
 import ./src/canvas { Blend, is_picture_of }
 import ./src/filters { Filter, Kernel, Radius }
 import ./src/grid { Area, Coordinate, Grid, Side }
@@ -154,6 +156,10 @@ spec fn can_get_witness(tiles: [Tile], sample: Checked) -> Bool {
   }
 }
 
+spec fn is_hopeful(tile: Tile, tiles: [Tile]) -> Bool {
+  every sample in tile.held.samples { can_get_witness(tiles, sample) }
+}
+
 // Its tile has the sample, accepted or held, as many times as `add` let it in.
 spec fn Film.keeps(self, sample: Checked) -> Bool {
   every tile in @tiles {
@@ -288,63 +294,13 @@ inline fn Film.receive(edit self, sample: Sample) {
       if @tiles[index].is_sampling() {
         is_news = @evidence.record(checked)
         @tiles[index].offer(checked, @evidence, @kernel)
-        prove every at, tile in @tiles {
-          at == index
-            or (identical(tile, (old @tiles)[at])
-              and not tile.area().has(checked.x.pixel, checked.y.pixel))
-        }
-
-        prove every at, tile in @tiles { has_taken(tile, (old @tiles)[at], checked) }
-        prove every at, tile in @tiles { tile.accounts_for(@evidence.seen) } by {
-          still_accounts_for(tile, (old @tiles)[at], (old @evidence).seen, checked)
-        }
-
-        prove every other: Checked {
-          can_get_witness(@tiles, other) == can_get_witness(old @tiles, other)
-        }
-
-        prove every other: Checked {
-          if is_around(checked, other.x.pixel, other.y.pixel) { can_get_witness(@tiles, other) }
-        }
-
-        prove every other: Checked {
-          if (old self).keeps(other) { @keeps(other) }
-        }
-
-        prove if (old self).keeps_all_believed() { @keeps_all_believed() }
-        prove if (old self).holds_only_doubted() {
-          every tile in @tiles {
-            every other in tile.held.samples {
-              if @evidence.believes(other) {
-                is_news and is_around(checked, other.x.pixel, other.y.pixel)
-              }
-            }
-          }
-        }
-
+        proof taking_loses_nothing(old self, @tiles, @evidence, checked, index)
         if is_news { @release_around(checked) }
       } else {
         @rejected.late += 1
       }
     }
   }
-}
-
-// The tile has one more copy of the sample if that fell in it, and otherwise the same samples.
-spec fn has_taken(tile: Tile, before: Tile, sample: Checked) -> Bool {
-  tile.area() == before.area()
-    and tile.is_sampling() == before.is_sampling()
-    and every other: Checked {
-      tile.copies_of(other)
-        == before.copies_of(other)
-          + Int(identical(other, sample) and tile.area().has(sample.x.pixel, sample.y.pixel))
-    }
-}
-
-proof fn still_accounts_for(tile: Tile, before: Tile, seen: [Checked], sample: Checked) {
-  require before.accounts_for(seen), has_taken(tile, before, sample)
-
-  claim tile.accounts_for(seen + [sample])
 }
 
 // A sample can corroborate one in the next pixel, which may be in another tile.
@@ -428,10 +384,6 @@ spec fn Film.can_still_light(self, area: Area) -> Bool {
   any tile in @tiles {
     tile.can_gain_light() and area.is_near(tile.area(), @kernel.reach)
   }
-}
-
-spec fn is_hopeful(tile: Tile, tiles: [Tile]) -> Bool {
-  every sample in tile.held.samples { can_get_witness(tiles, sample) }
 }
 
 spec fn is_listed(work: [Work], tile: Int) -> Bool {
@@ -522,29 +474,8 @@ fn Film.review_tile(edit self, index: Size) -> Shortfall? {
   if @tiles[index].review() is some(shortfall) { return shortfall }
 
   spec closed = @tiles
-  area = @tiles[index].area()
-  prove every sample: Checked {
-    can_get_witness(old @tiles, sample)
-      == (can_get_witness(closed, sample) or area.has_any_around(sample.x.pixel, sample.y.pixel))
-  }
-
-  prove every tile in closed { is_hopeful(tile, closed) or area.is_near(tile.area(), 1) }
-  prove every tile in closed { tile.accounts_for(@evidence.seen) }
-  @rejected.uncorroborated += reject_around(edit @tiles, @grid, area)
-  prove every sample: Checked {
-    can_get_witness(@tiles, sample) == can_get_witness(closed, sample)
-  }
-
-  prove every tile in @tiles { is_hopeful(tile, closed) } by { cases area.is_near(tile.area(), 1) }
-
-  prove every at, tile in @tiles {
-    every sample: Checked {
-      if (old self).holds_only_doubted() and @evidence.believes(sample) {
-        tile.copies_of(sample) == (old @tiles)[at].copies_of(sample)
-      }
-    }
-  }
-
+  @rejected.uncorroborated += reject_around(edit @tiles, @grid, @tiles[index].area())
+  proof closing_loses_only_the_hopeless(old self, closed, @tiles, index)
   none
 }
 
@@ -580,10 +511,7 @@ fn reject_around(edit tiles: [Tile], grid: Grid, area: Area) -> Int {
   rejected
 }
 
-spec fn are_laid_out(tiles: [Tile], grid: Grid) -> Bool {
-  tiles.size == grid.tile_count() and every index, tile in tiles { tile.area() == grid.area(index) }
-}
-
+// The tile is as it was, but for held samples that no witness can reach.
 spec fn has_only_lost_hopeless(tile: Tile, before: Tile, tiles: [Tile]) -> Bool {
   identical(tile.canvas, before.canvas)
     and identical(tile.pixels, before.pixels)
@@ -598,6 +526,10 @@ spec fn has_only_lost_hopeless(tile: Tile, before: Tile, tiles: [Tile]) -> Bool 
           and sample.copies_in(before.held.samples) > 0
           and not can_get_witness(tiles, sample))
     }
+}
+
+spec fn are_laid_out(tiles: [Tile], grid: Grid) -> Bool {
+  tiles.size == grid.tile_count() and every index, tile in tiles { tile.area() == grid.area(index) }
 }
 
 // The areas of the tiles that touch an area and still take samples.

@@ -30,6 +30,15 @@ pub fn Area.index_of(self, x: Int, y: Int) -> Size {
   (y - @top) * @width() + x - @left
 }
 
+pub proof fn numbers_each_pixel_once(area: Area, x: Int, y: Int) {
+  require area.has(x, y)
+
+  claim every index in 0..area.pixel_count() {
+    (index == area.index_of(x, y))
+      == (x == area.left + index % area.width() and y == area.top + index / area.width())
+  }
+}
+
 // Whether the areas would overlap if one grew by `margin` pixels on every side.
 pub spec fn Area.is_near(self, other: Area, margin: Int) -> Bool {
   @left - margin < other.right

@@ -62,7 +62,7 @@ pub fn Held.remove_at(edit self, x: Int, y: Int) -> List<Checked> {
   removed
 }
 
-// Drops the samples that have no pixel of any of the areas around them.
+// Drops each sample unless one of the areas has its pixel, or any of the eight around it.
 pub fn Held.keep_beside(edit self, areas: [Area]) {
   claim every sample: Checked {
     sample.copies_in(@samples)

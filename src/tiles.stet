@@ -2,7 +2,7 @@
 
 import ./canvas { Canvas, is_picture_of }
 import ./filters { Kernel, Reach }
-import ./grid { Area }
+import ./grid { Area, numbers_each_pixel_once }
 import ./held { Held, is_beside }
 import ./noise { Estimate, Quality, Shortfall, are_settled, find_shortfall }
 import ./outliers { Evidence }
@@ -121,6 +121,7 @@ pub inline fn Tile.offer(edit self, sample: Checked, evidence: Evidence, kernel:
 
   @known_shortfall = none
   if evidence.supports(sample) {
+    proof numbers_each_pixel_once(@area(), sample.x.pixel, sample.y.pixel)
     @canvas.spread(sample, kernel)
     @pixels[@canvas.area.index_of(sample.x.pixel, sample.y.pixel)].add(sample)
   } else {
