@@ -4,20 +4,26 @@
 None.
 
 ## Rules that always hold
-1. **Counted once.** Every sample that I push is counted exactly once, as accepted, held or rejected.
+1. **Counted once.** Every sample that I push is counted exactly once, as accepted, held or rejected. The reports of all tiles add up to the tally's accepted and held samples.
 2. **No contamination.** An invalid number never gets into a pixel.
 3. **Enough samples.** No tile is finished before each of its pixels has the minimum sample count.
-4. **Final is final.** A finished tile never changes.
+4. **Final is final.** A finished tile's pixels and its report never change.
 5. **No seams.** A sample near a tile's edge lights the pixels on both sides, and a tile isn't finished while a neighbor could still light it.
 6. **No lone fireflies.** An extremely bright sample stays out of the picture until others corroborate it, and goes in once they do.
 7. **Time for witnesses.** No tile leaves the work list while one of its pixels holds a sample and is below `max_samples`.
 8. **No early rejection.** A sample is only rejected as uncorroborated once no witness can arrive any more. So when none is late, the same samples give the same final picture, but for rounding, whenever the reviews came.
+9. **No leaning.** With `weigh_by_pixel` on, a pixel's part in the picture doesn't depend on how many samples it got. Accepting each of its samples twice changes no color, but for rounding.
+10. **Work is wanted.** Right after a review, a tile has a wanted pixel exactly when it is listed, and every unsettled pixel is wanted.
 
 ## Other rules
-- The minimum is for each pixel, and counts accepted samples. A pixel that only gets invalid ones keeps its tile on the work list, so a renderer needs its own limit on passes.
+- The minimum is for each pixel, and counts accepted samples. A pixel that only gets invalid ones keeps its tile on the work list, so a renderer needs its own limit. That has to be for each pixel, since a healthy render may take any number of passes.
 - A noisy pixel is settled at `max_samples`.
 - A negative channel is invalid, however small.
-- A renderer should spread its samples evenly within a tile. Uneven ones are taken, but a pixel leans toward a neighbor in its tile that has more.
+- With `weigh_by_pixel` off, a renderer should spread its samples evenly within a tile. Uneven ones are taken, but a pixel leans toward a neighbor in its tile that has more.
+- With it on, the colors are those that tiles of 1 pixel give with it off, but for rounding. It changes no count, noise, review or report.
+- A report describes the film as it stands, and not as of the last review.
+- A pixel is wanted exactly when its tile hasn't left the work list, it has fewer than `max_samples` accepted, and it or one of the eight around it, in whichever tile, is unsettled.
+- Being wanted is only advice. A sample for an unwanted pixel is taken like any other, and a tile doesn't stay on the list for a pixel in another tile.
 - Only `review` closes or finishes tiles, so a tile takes any number of samples between two reviews.
 - A sample for a tile that has left the work list is rejected as late. It lights no neighbor, and corroborates nothing.
 - A tile never returns to the work list, even if it then accepts a sample that it held.
@@ -25,7 +31,7 @@ None.
 - After a review, a tile is finished exactly when no tile within the filter's reach, itself included, takes samples or holds one. An empty work list means that every tile is finished and nothing is held.
 - The picture includes its top and left edges, and not the other two. A sample outside it is rejected, even if the filter would reach in. One that's both invalid and outside counts as invalid.
 - Positions are rounded to 1/256 of a pixel for weighting.
-- Along an edge, each tile counts by how much of the pixel's filter lies over it, however many samples it has. A tile with no sample that lights the pixel is left out.
+- Along an edge, each tile counts by how much of the pixel's filter lies over it, however many samples it has. A tile with no sample that lights the pixel is left out. With `weigh_by_pixel` on, the same goes for each pixel.
 - A held sample is accepted by the end of the batch that corroborates it, even if its tile has left the work list. Until then it counts toward neither its pixel's minimum nor its noise.
 - A pixel that holds a sample and is below `max_samples` counts among its tile's unsettled pixels, with its accepted count and its usual noise.
 - A witness may be accepted, held or since rejected as uncorroborated, and may be in another tile.
