@@ -24,6 +24,9 @@ pub data Settings {
   filter_radius: Radius,
   quality: Quality,
   outliers: Outliers,
+  // Averages each pixel's samples on their own, so that no pixel leans toward a neighbor that has
+  // more. It takes more memory, and changes nothing but colors.
+  weigh_by_pixel: Bool = false,
 }
 
 // Settings to start from, for a scene in which white is about 1.
@@ -225,7 +228,10 @@ export fn Film.new(settings: Settings) -> Film {
   kernel = Kernel.new(settings.filter, settings.filter_radius)
   grid = Grid { width: settings.width, height: settings.height, tile_size: settings.tile_size }
   quality = settings.quality
-  tiles = List.filled_by(grid.tile_count(), at => Tile.new(grid.area(at), kernel.reach, quality))
+  tiles = List.filled_by(grid.tile_count(), at => {
+    Tile.new(grid.area(at), kernel.reach, settings.weigh_by_pixel, quality)
+  })
+
   Film {
     grid,
     kernel,

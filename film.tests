@@ -437,3 +437,82 @@ test "the same samples give the same final picture, whenever the reviews come" (
     for index, color in wanted { expect given[index].red.is_near(color.red, 1e-6 * color.red) }
   }
 }
+
+// The same as `small`, but weighed by pixel.
+fn by_pixel(width: Side, height: Side, tile_size: Side = 32, max_samples: Int = 8) -> Settings {
+  Settings { ..small(width, height, max_samples), tile_size, weigh_by_pixel: true }
+}
+
+expect not default_settings(1, 1).weigh_by_pixel
+
+test "a pixel only leans toward a neighbor with more samples if it isn't weighed by pixel" {
+  (weigh_by_pixel, levels) = each((true, [F32(3), 2.0, 0.0]), (false, [F32(4.8), 4.0, 0.0]))
+  var film = Film.new(Settings { ..by_pixel(3, 1), filter_radius: 1.5, weigh_by_pixel })
+  film.push(0, 0, [6.0; 8])
+  for x in 1..3 { film.push(x, 0, [0.0, 0.0]) }
+  expect film.progress() == ([], [0])
+  expect film.final_pixels(0) == levels.map(gray)
+}
+
+test "a pixel's own samples are averaged with the filter's weights" {
+  (weigh_by_pixel, left, right) = each((true, 2.574, 0.286), (false, 1.507, 0.106))
+  var film =
+    Film.new(Settings { ..by_pixel(2, 1), filter: :tent, filter_radius: 1.0, weigh_by_pixel })
+  _ = film.add([at(0.25, 0.5, 4.0), at(0.75, 0.5, 2.0)])
+  _ = film.add([at(1.25, 0.5, 0.0); 6])
+  expect F64(film.preview()[0].red).is_near(left, 0.0005)
+  expect F64(film.preview()[1].red).is_near(right, 0.0005)
+}
+
+// A sample that's somewhere in a picture of 8 by 8 pixels. Half of the levels are above 8.
+fn drawn_sample(drawn: (u8, u8, u8)) -> Sample {
+  at((F64(drawn.0) + 0.5) / 32.0, (F64(drawn.1) + 0.5) / 32.0, F32(drawn.2) / 16.0)
+}
+
+fn expect_same_picture(film: Film, other: Film) {
+  given = film.preview()
+  for index, color in other.preview() {
+    expect given[index].red.is_near(color.red, 1e-6 * color.red)
+  }
+}
+
+test "weighing by pixel gives the colors that tiles of one pixel do" (
+  drawn: [(u8, u8, u8)],
+  tile_size: u8,
+  filter: Filter,
+) {
+  settings = Settings {
+    ..by_pixel(8, 8, 1 + tile_size % 9),
+    filter,
+    filter_radius: each(0.7, 1.5, 3.0),
+  }
+
+  var film = Film.new(settings)
+  var tiny = Film.new(Settings { ..settings, tile_size: 1, weigh_by_pixel: false })
+  expect film.add(drawn.map(drawn_sample)) == 0 and tiny.add(drawn.map(drawn_sample)) == 0
+  expect_same_picture(film, tiny)
+}
+
+test "accepting each of a pixel's samples more than once changes no color" (
+  drawn: [(u8, u8, u8)],
+  copies: [u8; 64],
+  tile_size: u8,
+  filter: Filter,
+) {
+  // Copies would be witnesses for each other, so nothing is held.
+  settings = Settings {
+    ..by_pixel(8, 8, 1 + tile_size % 9),
+    filter,
+    filter_radius: each(0.7, 1.5, 3.0),
+    outliers: Outliers { threshold: F64.infinity(), ratio: 4.0, witnesses: 3 },
+  }
+
+  var plain = Film.new(settings), crowded = Film.new(settings)
+  for (x, y, level) in drawn {
+    sample = drawn_sample((x, y, level))
+    expect plain.add([sample]) == 0
+    expect crowded.add(List.filled(1 + copies[y / 32 * 8 + x / 32] % 4, sample)) == 0
+  }
+
+  expect_same_picture(crowded, plain)
+}

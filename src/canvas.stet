@@ -4,9 +4,12 @@
 // with 1,000 for each pixel would swamp the edge of a neighbor with 16, and leave a seam. So each
 // canvas gives a pixel the average of its own samples, and those averages are mixed by how much of
 // the pixel's filter lies over each tile.
+//
+// The same goes for the pixels within a tile, if the renderer favors some. So a canvas is made of
+// patches, whose samples are averaged apart: one for the whole tile, or one for each pixel.
 
 import ./filters { Kernel, Reach, Weight }
-import ./grid { Area }
+import ./grid { Area, Coordinate }
 import ./samples { Checked, Color }
 
 // The weighted sums of red, green and blue, and the sum of the weights. No number of F32 samples
@@ -32,10 +35,19 @@ spec fn is_one_sample(sums: Sums) -> Bool { is_within(sums, 3.5e38, 1.0) }
 // A sum stops growing once what's added is under 2^-54 of it, so these hold for any sample count.
 spec fn fits_canvas(sums: Sums) -> Bool { is_within(sums, 1e56, 1e17) }
 
-// The sums are row by row, with a border of `reach` pixels all around the area.
+// A patch's sums are row by row, with a border of `reach` pixels all around its area.
+fn patch_size(area: Area, reach: Reach) -> Size {
+  (area.width() + 2 * reach) * (area.height() + 2 * reach)
+}
+
+// The same, for a patch of one pixel.
+fn pixel_patch_size(reach: Reach) -> Size { (2 * reach + 1) * (2 * reach + 1) }
+
 pub type Canvas {
   pub readonly area: Area,
   pub readonly reach: Reach,
+  // Whether each pixel has its own patch. If so, the patches are row by row too.
+  pub readonly is_by_pixel: Bool,
   pub readonly sample_count: Size = 0,
   sums: List<Sums>,
   // Every sample that has been spread.
@@ -46,16 +58,37 @@ pub type Canvas {
   claim every method {
     @sample_count > old @sample_count or identical(self, old self)
   }
-  claim @sums.size == (@area.width() + 2 * @reach) * (@area.height() + 2 * @reach)
+  claim @sums.size
+    == if @is_by_pixel {
+      @area.pixel_count() * pixel_patch_size(@reach)
+    } else {
+      patch_size(@area, @reach)
+    }
   // **No contamination.**
   claim every pixel in @sums { fits_canvas(pixel) }
 
-pub fn Canvas.new(area: Area, reach: Reach) -> Canvas {
-  size = (area.width() + 2 * reach) * (area.height() + 2 * reach)
-  Canvas { area, reach, sums: List.filled(size, [0.0; 4]) }
+pub fn Canvas.new(area: Area, reach: Reach, is_by_pixel: Bool) -> Canvas {
+  sums: List<Sums> = if is_by_pixel {
+    // `filled` would leave a list this long unwritten, and its page faults double the time to add.
+    List.filled_by(area.pixel_count() * pixel_patch_size(reach), _ => [0.0; 4])
+  } else {
+    List.filled(patch_size(area, reach), [0.0; 4])
+  }
+
+  Canvas { area, reach, is_by_pixel, sums }
 }
 
-fn Canvas.stride(self) -> Int { @area.width() + 2 * @reach }
+fn Canvas.stride(self) -> Int {
+  (if @is_by_pixel { 1 } else { @area.width() }) + 2 * @reach
+}
+
+// Where the square of sums that a sample in this pixel lights begins.
+inline fn Canvas.corner(self, x: Coordinate, y: Coordinate) -> Size {
+  require @area.has(x, y)
+
+  if @is_by_pixel { return @area.index_of(x, y) * pixel_patch_size(@reach) }
+  (y - @area.top) * @stride() + x - @area.left
+}
 
 // How many of the samples fell in one of the area's pixels, which are numbered row by row.
 pub spec fn Canvas.samples_in(self, index: Int) -> Int {
@@ -71,7 +104,7 @@ pub inline fn Canvas.spread(edit self, sample: Checked, kernel: Kernel) {
   across = kernel.weights(sample.x.phase)
   down = kernel.weights(sample.y.phase)
   stride = @stride()
-  corner = (sample.y.pixel - @area.top) * stride + sample.x.pixel - @area.left
+  corner = @corner(sample.x.pixel, sample.y.pixel)
 
   // The default filter covers 3 by 3 pixels, and with a known size its loops are unrolled.
   if @reach == 1 {
@@ -126,13 +159,34 @@ pub fn Blend.new(area: Area) -> Blend {
 pub fn Blend.add(edit self, canvas: Canvas, kernel: Kernel) {
   require kernel.reach == canvas.reach
 
-  left = canvas.area.left - canvas.reach
-  top = canvas.area.top - canvas.reach
-  for y in max(top, @area.top)..min(canvas.area.bottom + canvas.reach, @area.bottom) {
-    down = kernel.share(y, canvas.area.top, canvas.area.bottom)
-    for x in max(left, @area.left)..min(canvas.area.right + canvas.reach, @area.right) {
-      across = kernel.share(x, canvas.area.left, canvas.area.right)
-      part = canvas.sums[(y - top) * canvas.stride() + x - left]
+  (area, reach) = (canvas.area, canvas.reach)
+  if not canvas.is_by_pixel {
+    @add_patch(canvas.sums, area, kernel)
+    return
+  }
+
+  for y in max(area.top, @area.top - reach)..min(area.bottom, @area.bottom + reach) {
+    for x in max(area.left, @area.left - reach)..min(area.right, @area.right + reach) {
+      start = canvas.corner(x, y)
+      pixel = Area { left: x, top: y, right: x + 1, bottom: y + 1 }
+      @add_patch(canvas.sums[start..start + pixel_patch_size(reach)], pixel, kernel)
+    }
+  }
+}
+
+// Adds the light of the samples that fell in `area`, by how much of each filter lies over that.
+inline fn Blend.add_patch(edit self, patch: [Sums], area: Area, kernel: Kernel) {
+  require patch.size == patch_size(area, kernel.reach)
+  proved require every pixel in patch { fits_canvas(pixel) }
+
+  left = area.left - kernel.reach
+  top = area.top - kernel.reach
+  stride = area.width() + 2 * kernel.reach
+  for y in max(top, @area.top)..min(area.bottom + kernel.reach, @area.bottom) {
+    down = kernel.share(y, area.top, area.bottom)
+    for x in max(left, @area.left)..min(area.right + kernel.reach, @area.right) {
+      across = kernel.share(x, area.left, area.right)
+      part = patch[(y - top) * stride + x - left]
       add_average(edit @sums[@area.index_of(x, y)], part, across * down)
     }
   }

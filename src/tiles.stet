@@ -36,9 +36,9 @@ pub type Tile {
   // **No contamination.** Its light and its noise only change when it accepts a sample.
   claim every method { @only_changed_by_accepting(old self) }
 
-pub fn Tile.new(area: Area, reach: Reach, quality: Quality) -> Tile {
+pub fn Tile.new(area: Area, reach: Reach, is_by_pixel: Bool, quality: Quality) -> Tile {
   pixels = List.filled(area.pixel_count(), Estimate.new())
-  Tile { quality, canvas: Canvas.new(area, reach), pixels }
+  Tile { quality, canvas: Canvas.new(area, reach, is_by_pixel), pixels }
 }
 
 pub fn Tile.area(self) -> Area { @canvas.area }

@@ -183,7 +183,7 @@ fn Model.weight(self, position: F64, pixel: Int) -> F64 {
   }
 }
 
-// The weight that a pixel gives to a sample at each step from one edge of a tile to the other.
+// The weight that a pixel gives to a sample at each step from one edge of an area to the other.
 fn Model.share(self, pixel: Int, from: Int, to: Int) -> F64 {
   List
     .filled_by((to - from) * 256, step => @weight(F64(from) + (F64(step) + 0.5) / 256.0, pixel))
@@ -202,12 +202,20 @@ fn Mix.mean(self) -> List<F64> {
   @sums.map(sum => if @total == 0.0 { 0.0 } else { sum / @total })
 }
 
+// The areas whose samples are averaged on their own.
+fn Model.groups(self) -> List<Area> {
+  if not @settings.weigh_by_pixel { return List.filled_by(@tile_count(), tile => @area(tile)) }
+  @pixels().map(((x, y)) => Area { left: x, top: y, right: x + 1, bottom: y + 1 })
+}
+
 fn Model.picture(self) -> List<List<F64>> {
   accepted = @samples(:accepted)
   var picture = @pixels().map(_ => Mix {})
-  for tile in 0..@tile_count() {
-    own = accepted.filter(sample => @tile_of(sample) == tile)
-    area = @area(tile)
+  for area in @groups() {
+    own = accepted.filter(sample => {
+      area.left <= whole(sample.x) < area.right and area.top <= whole(sample.y) < area.bottom
+    })
+
     across = List.filled_by(@settings.width, x => @share(x, area.left, area.right))
     down = List.filled_by(@settings.height, y => @share(y, area.top, area.bottom))
     for at, (x, y) in @pixels() {
@@ -245,6 +253,7 @@ fn any_settings(edit rng: random.Rng) -> Settings {
       ratio: pick(edit rng, [1.0, 1.5, 4.0]),
       witnesses: 1 + rng.below(3),
     },
+    weigh_by_pixel: each(false, true),
   }
 }
 
