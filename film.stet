@@ -76,6 +76,7 @@ pub data FinalTile { area: Area, pixels: List<Color> }
 pub type Film {
   grid: Grid,
   kernel: Kernel,
+  weigh_by_pixel: Bool,
   quality: Quality,
   evidence: Evidence,
   tiles: List<Tile>,
@@ -87,6 +88,7 @@ pub type Film {
   claim every index, tile in @tiles {
     tile.canvas.area == @grid.area(index)
       and tile.canvas.reach == @kernel.reach
+      and tile.canvas.is_by_pixel == @weigh_by_pixel
       and identical(tile.quality, @quality)
   }
   // **Counted once.**
@@ -126,6 +128,7 @@ pub type Film {
   claim every method {
     @grid == old @grid
       and identical(@kernel, old @kernel)
+      and @weigh_by_pixel == old @weigh_by_pixel
       and identical(@evidence.rule, (old @evidence).rule)
   }
   // **Final is final.**
@@ -223,6 +226,7 @@ export fn Film.new(settings: Settings) -> Film {
   claim identical(result.evidence.rule, settings.outliers)
   claim result.grid.width == settings.width and result.grid.height == settings.height
   claim result.grid.tile_size == settings.tile_size
+  claim result.weigh_by_pixel == settings.weigh_by_pixel
   claim settings.filter_radius - 0.5 <= F64(result.kernel.reach)
 
   kernel = Kernel.new(settings.filter, settings.filter_radius)
@@ -235,6 +239,7 @@ export fn Film.new(settings: Settings) -> Film {
   Film {
     grid,
     kernel,
+    weigh_by_pixel: settings.weigh_by_pixel,
     quality,
     evidence: Evidence.new(grid.width, grid.height, settings.outliers),
     tiles,
@@ -258,10 +263,18 @@ export fn Film.add(edit self, batch: [Sample]) -> Int {
     invariant identical(@evidence.seen, (old @evidence).seen + (old self).admitted(batch[..at]))
     invariant @rejected.total() - rejected_before == at - (old self).admitted(batch[..at]).size
 
+    if @weigh_by_pixel and batch.get(at + 4) is some(later) { @prefetch(later) }
     @receive(sample)
   }
 
   @rejected.total() - rejected_before
+}
+
+// A patch for each pixel outgrows the cache, and scattered samples would wait for theirs in turn.
+inline fn Film.prefetch(self, sample: Sample) {
+  :usable(good) = sample.check(@grid.width, @grid.height) else return
+  (x, y) = (good.x.pixel, good.y.pixel)
+  @tiles[@grid.tile_at(x, y)].canvas.prefetch(x, y)
 }
 
 // The samples that are valid, are inside the picture and fall in a tile that's still sampling.

@@ -97,6 +97,16 @@ pub spec fn Canvas.samples_in(self, index: Int) -> Int {
   @samples.count(sample => sample.x.pixel == x and sample.y.pixel == y)
 }
 
+// Starts to load the sums that a sample in this pixel would light, if the pixel has its own patch.
+pub inline fn Canvas.prefetch(self, x: Coordinate, y: Coordinate) {
+  require @area.has(x, y)
+
+  // The default filter's patch has nine, and a cache line holds two. The processor sees for itself
+  // that a longer patch is read in order.
+  corner = @corner(x, y)
+  for line in 0..5 { @sums.prefetch(corner + 2 * line) }
+}
+
 pub inline fn Canvas.spread(edit self, sample: Checked, kernel: Kernel) {
   require @area.has(sample.x.pixel, sample.y.pixel), kernel.reach == @reach
 

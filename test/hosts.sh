@@ -44,7 +44,9 @@ echo 'gave up on tile 0' | diff - $out/bad_pixel.txt
 
 # A 4K frame, and then one so bright that every sample needs witnesses.
 build hosts/cpp/large_test.cpp
-$out/large_test 3840 2160 4 0.5
-$out/large_test 1920 1080 4 500
+for weighing in by_tile by_pixel; do
+  $out/large_test 3840 2160 4 0.5 $weighing
+  $out/large_test 1920 1080 4 500 $weighing
+done
 
 wait $speed_test

@@ -1,4 +1,5 @@
-// Renders a large flat picture, checks it, and prints how long the library's calls took.
+// Renders a large flat picture within a limit on memory, checks it, and prints how long the
+// library's calls took.
 #include <chrono>
 #include <cstdio>
 #include <random>
@@ -21,8 +22,9 @@ auto timed(double &seconds, Call call) {
 }  // namespace
 
 int main(int argc, char **argv) {
-  if (argc != 5) {
-    std::fputs("usage: large_test WIDTH HEIGHT SAMPLES_PER_PIXEL BRIGHTNESS\n", stderr);
+  if (argc != 6) {
+    std::fputs("usage: large_test WIDTH HEIGHT SAMPLES_PER_PIXEL BRIGHTNESS by_tile|by_pixel\n",
+               stderr);
     return 2;
   }
 
@@ -30,7 +32,9 @@ int main(int argc, char **argv) {
   int64_t per_pixel = std::stoll(argv[3]);
   float level = std::stof(argv[4]);
   settings.quality.min_samples = settings.quality.max_samples = per_pixel;
-  film::Film film(settings);
+  settings.weigh_by_pixel = std::string(argv[5]) == "by_pixel";
+  size_t most_bytes_a_pixel = settings.weigh_by_pixel ? 400 : 110;
+  film::Film film(settings, most_bytes_a_pixel * settings.width * settings.height);
 
   double adding = 0, reviewing = 0, previewing = 0;
   std::mt19937 random;

@@ -1,4 +1,5 @@
-// Tests that `add` takes about as long however its samples are divided into tiles and batches.
+// Tests that `add` takes about as long however its samples are divided into tiles and batches,
+// and at most twice as long when it weighs them by pixel.
 #include <algorithm>
 #include <ctime>
 #include <random>
@@ -13,6 +14,7 @@ constexpr int side = 256, per_pixel = 16;
 // Gives a sample's brightness, from a random number between 0 and 1.
 using Scene = float (*)(double luck);
 
+float dim(double luck) { return luck; }
 float rare_fireflies(double luck) { return luck < 0.01 ? 100 : 3 * luck; }
 float long_tail(double luck) { return 0.5 / luck; }
 float bright_all_over(double luck) { return 500 * luck; }
@@ -30,9 +32,11 @@ std::vector<film::Sample> trace(Scene scene) {
 }
 
 // This is the processor's time, which other programs on the machine hardly change.
-std::clock_t time_to_add(const std::vector<film::Sample> &samples, int tile_size, size_t batch) {
+std::clock_t time_to_add(const std::vector<film::Sample> &samples, int tile_size, size_t batch,
+                         bool weigh_by_pixel = false) {
   film::Settings settings = film::default_settings(side, side);
   settings.tile_size = tile_size;
+  settings.weigh_by_pixel = weigh_by_pixel;
   film::Film film(settings);
   std::clock_t start = std::clock();
   for (size_t at = 0; at < samples.size(); at += batch) {
@@ -55,6 +59,17 @@ void no_size_of_tile_or_batch_is_much_slower(Scene scene, bool is_shuffled) {
   }
 }
 
+// One pair of times can be far off, so this goes by the median of several.
+void weighing_by_pixel_takes_at_most_twice_as_long() {
+  std::vector<film::Sample> samples = trace(dim);
+  std::vector<double> ratios(15);
+  for (double &ratio : ratios) {
+    ratio = double(time_to_add(samples, 32, 4096, true)) / time_to_add(samples, 32, 4096, false);
+  }
+  std::sort(ratios.begin(), ratios.end());
+  EXPECT(ratios[ratios.size() / 2] <= 2);
+}
+
 }  // namespace
 
 int main() {
@@ -64,4 +79,5 @@ int main() {
     }
   }
   a_large_tile_with_fireflies_can_be_filled_a_pixel_at_a_time();
+  weighing_by_pixel_takes_at_most_twice_as_long();
 }
