@@ -11,8 +11,9 @@ import ./src/grid { Area, Coordinate, Grid, Side }
 import ./src/held { is_beside }
 import ./src/noise { Quality, Shortfall }
 import ./src/outliers { Evidence, Outliers, is_around }
+import ./src/reports { TileReport, report_on }
 import ./src/samples { Checked, Color, Sample }
-import ./src/tiles { Tile }
+import ./src/tiles { Tile, are_laid_out }
 
 pub data Settings {
   width: Side,
@@ -547,10 +548,6 @@ spec fn has_only_lost_hopeless(tile: Tile, before: Tile, tiles: [Tile]) -> Bool 
     }
 }
 
-spec fn are_laid_out(tiles: [Tile], grid: Grid) -> Bool {
-  tiles.size == grid.tile_count() and every index, tile in tiles { tile.area() == grid.area(index) }
-}
-
 // The areas of the tiles that touch an area and still take samples.
 fn open_areas_around(area: Area, grid: Grid, tiles: [Tile]) -> List<Area> {
   proved require are_laid_out(tiles, grid)
@@ -652,6 +649,12 @@ export fn Film.final_tile(self, tile: Int) -> FinalTile? {
   found = try @tiles.get(tile)
   :finished(pixels) = found.stage else return none
   FinalTile { area: found.area(), pixels }
+}
+
+// Describes a tile's pixels as they stand, and not as of the last review. Returns none if there's
+// no such tile. Turn on `weigh_by_pixel` before you trace only the pixels that are wanted.
+export fn Film.report(self, tile: Int) -> TileReport? {
+  if 0 <= tile < @tiles.size { report_on(tile, @tiles, @grid) } else { none }
 }
 
 export fn Film.tally(self) -> Tally {

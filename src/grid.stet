@@ -30,6 +30,10 @@ pub fn Area.index_of(self, x: Int, y: Int) -> Size {
   (y - @top) * @width() + x - @left
 }
 
+// The pixel at a place in that list.
+pub fn Area.x_of(self, index: Size) -> Int { @left + index % @width() }
+pub fn Area.y_of(self, index: Size) -> Int { @top + index / @width() }
+
 pub proof fn numbers_each_pixel_once(area: Area, x: Int, y: Int) {
   require area.has(x, y)
 
@@ -63,6 +67,18 @@ pub fn Grid.area(self, tile: Size) -> Area {
   left = tile % @columns() * @tile_size
   top = tile / @columns() * @tile_size
   Area { left, top, right: min(left + @tile_size, @width), bottom: min(top + @tile_size, @height) }
+}
+
+// An area of the picture, and the pixels that touch it.
+pub fn Grid.around(self, area: Area) -> Area {
+  require area.right <= @width, area.bottom <= @height
+
+  Area {
+    left: max(area.left - 1, 0),
+    top: max(area.top - 1, 0),
+    right: min(area.right + 1, @width),
+    bottom: min(area.bottom + 1, @height),
+  }
 }
 
 pub fn Grid.tile_at(self, x: Coordinate, y: Coordinate) -> Size {

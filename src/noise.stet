@@ -44,7 +44,7 @@ pub inline fn Estimate.add(edit self, sample: Checked) {
 
 // The mean's standard error as a fraction of the mean, each as a root mean square of the channels.
 // It's infinite until there are two samples to compare.
-fn Estimate.noise(self, dark_level: F64) -> F64 {
+pub fn Estimate.noise(self, dark_level: F64) -> F64 {
   if @count < 2 { return F64.infinity() }
 
   [red, green, blue] = @mean

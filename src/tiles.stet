@@ -2,7 +2,7 @@
 
 import ./canvas { Canvas, is_picture_of }
 import ./filters { Kernel, Reach }
-import ./grid { Area, numbers_each_pixel_once }
+import ./grid { Area, Grid, numbers_each_pixel_once }
 import ./held { Held, is_beside }
 import ./noise { Estimate, Quality, Shortfall, are_settled, find_shortfall }
 import ./outliers { Evidence }
@@ -41,6 +41,10 @@ pub fn Tile.new(area: Area, reach: Reach, is_by_pixel: Bool, quality: Quality) -
   Tile { quality, canvas: Canvas.new(area, reach, is_by_pixel), pixels }
 }
 
+pub spec fn are_laid_out(tiles: [Tile], grid: Grid) -> Bool {
+  tiles.size == grid.tile_count() and every index, tile in tiles { tile.area() == grid.area(index) }
+}
+
 pub fn Tile.area(self) -> Area { @canvas.area }
 pub fn Tile.is_sampling(self) -> Bool { @stage is :sampling }
 pub fn Tile.can_gain_light(self) -> Bool { @is_sampling() or @held.size > 0 }
@@ -54,6 +58,13 @@ pub spec fn Tile.is_settled(self) -> Bool {
 }
 
 pub fn Tile.shortfall(self) -> Shortfall? { find_shortfall(@pixels, @area(), @held, @quality) }
+
+pub inline fn Tile.is_unsettled_at(self, x: Int, y: Int) -> Bool {
+  require @area().has(x, y)
+
+  index = @area().index_of(x, y)
+  not @pixels[index].is_settled(@quality, @held.has_any_in(@area(), index))
+}
 
 // How many samples have been accepted in the same pixel as this one.
 pub spec fn Tile.accepted_with(self, sample: Checked) -> Int {

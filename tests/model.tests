@@ -103,7 +103,11 @@ fn Model.needs_more(self, x: Int, y: Int) -> Bool {
   own = @accepted_in(x, y)
   if own.size >= quality.max_samples { return false }
 
-  own.size < quality.min_samples or @noise(own) > quality.noise_target or @entries.any(entry => {
+  own.size < quality.min_samples or @noise(own) > quality.noise_target or @held_in(x, y) > 0
+}
+
+fn Model.held_in(self, x: Int, y: Int) -> Int {
+  @entries.count(entry => {
     entry.fate is :held and whole(entry.sample.x) == x and whole(entry.sample.y) == y
   })
 }
@@ -296,6 +300,33 @@ fn closing_batch(edit rng: random.Rng, model: Model, tile: Int) -> List<Sample> 
   }))
 }
 
+fn check_noise(given: F64, wanted: F64) {
+  if wanted.is_finite() {
+    expect given.is_near(wanted, 1e-9 * wanted)
+  } else {
+    expect given == wanted
+  }
+}
+
+fn check_reports(real: Film, model: Model) {
+  unsettled = model.pixels().filter(((x, y)) => model.needs_more(x, y))
+  for tile in 0..model.tile_count() {
+    report = real.report(tile) else panic("the tile exists")
+    expect report.area == model.area(tile) and report.pixels.size == model.pixels_of(tile).size
+    for at, (x, y) in model.pixels_of(tile) {
+      own = model.accepted_in(x, y)
+      is_wanted = not model.closed.has(tile)
+        and own.size < model.settings.quality.max_samples
+        and unsettled.any(((u, v)) => (u - x).abs() <= 1 and (v - y).abs() <= 1)
+
+      pixel = report.pixels[at]
+      expect pixel.accepted == own.size and pixel.held == model.held_in(x, y)
+      expect pixel.is_wanted == is_wanted
+      check_noise(pixel.noise, model.noise(own))
+    }
+  }
+}
+
 fn check_work(work: [Work], model: Model) {
   tiles = List.filled_by(model.tile_count(), tile => tile)
   expect work.map(item => item.tile).sorted() == tiles.filter(tile => not model.closed.has(tile))
@@ -306,11 +337,7 @@ fn check_work(work: [Work], model: Model) {
     expect area == model.area(tile)
     expect shortfall.unsettled_pixels == unsettled.size
     expect shortfall.fewest_samples == unsettled.map(own => own.size).min()
-    if worst.is_finite() {
-      expect shortfall.worst_noise.is_near(worst, 1e-9 * worst)
-    } else {
-      expect shortfall.worst_noise == worst
-    }
+    check_noise(shortfall.worst_noise, worst)
   }
 
   // The model rounds differently, so the order goes by the noise that was just checked.
@@ -336,6 +363,7 @@ fn check_render(edit rng: random.Rng, settings: Settings, batches: Int) {
     model.add(batch)
     expect real.add(batch) == model.tally().rejected.total() - rejected_before
     expect real.tally() == model.tally()
+    check_reports(real, model)
 
     if is_last or rng.below(3) > 0 {
       model.review()
@@ -344,6 +372,7 @@ fn check_render(edit rng: random.Rng, settings: Settings, batches: Int) {
       expect review.finished
         == tiles.filter(tile => not finished.has(tile) and model.is_finished(tile))
       expect real.tally() == model.tally()
+      check_reports(real, model)
       for tile in review.finished { finished.add(tile) }
     }
 

@@ -20,6 +20,7 @@ namespace film {
 
 using Area = film_Area;
 using Color = film_Color;
+using PixelReport = film_PixelReport;
 using Sample = film_Sample;
 using Settings = film_Settings;
 using Tally = film_Tally;
@@ -33,6 +34,11 @@ struct Review {
 struct FinalTile {
   Area area;
   std::vector<Color> pixels;  // Row by row.
+};
+
+struct TileReport {
+  Area area;
+  std::vector<PixelReport> pixels;  // Row by row.
 };
 
 namespace detail {
@@ -105,6 +111,14 @@ class Film {
     if (!found.is_some) return std::nullopt;
     detail::Owner<film_FinalTile> owner(&found.value, film_drop_FinalTile);
     return FinalTile{found.value.area, detail::to_vector(found.value.pixels)};
+  }
+
+  // Returns nothing if there's no such tile.
+  std::optional<TileReport> report(int64_t tile) const {
+    auto found = read<film_TileReportOrNone>(film_try_Film_report, tile);
+    if (!found.is_some) return std::nullopt;
+    detail::Owner<film_TileReport> owner(&found.value, film_drop_TileReport);
+    return TileReport{found.value.area, detail::to_vector(found.value.pixels)};
   }
 
   Tally tally() const { return read<Tally>(film_try_Film_tally); }
