@@ -29,6 +29,20 @@ void bad_samples_are_counted_and_left_out() {
   EXPECT(pixels[1].red == 0.25f && pixels[1].green == 0.5f && pixels[1].blue == 1);
 }
 
+void a_report_gives_each_pixel() {
+  film::Settings settings = film::default_settings(3, 1);
+  EXPECT(!settings.weigh_by_pixel);
+  settings.quality.min_samples = settings.quality.max_samples = 2;
+  film::Film film(settings);
+  film.add({{0.5, 0.5, {1, 1, 1}}, {0.5, 0.5, {3, 3, 3}}, {2.5, 0.5, {100, 0, 0}}});
+  EXPECT(!film.report(-1) && !film.report(1));
+
+  auto [area, pixels] = film.report(0).value();
+  EXPECT(area.left == 0 && area.right == 3 && area.bottom == 1 && pixels.size() == 3);
+  EXPECT(pixels[0].accepted == 2 && pixels[0].noise == 0.5 && !pixels[0].is_wanted);
+  EXPECT(pixels[2].held == 1 && pixels[2].noise == INFINITY && pixels[2].is_wanted);
+}
+
 bool is_refused(void (*change)(film::Settings &)) {
   film::Settings settings = film::default_settings(8, 8);
   change(settings);
@@ -67,6 +81,7 @@ void running_out_of_memory_loses_just_the_film() {
   EXPECT(throws<std::bad_alloc>([&] { film.add(batch); }));
   EXPECT(throws<std::runtime_error>([&] { film.preview(); }));
   EXPECT(throws<std::runtime_error>([&] { film.review(); }));
+  EXPECT(throws<std::runtime_error>([&] { film.report(0); }));
 }
 
 // One sample for each pixel, with more noise toward the right, and a few NaNs and bright ones.
@@ -84,13 +99,14 @@ std::vector<film::Sample> rough_pass(film::Area area, std::mt19937 &random) {
 }
 
 // The threads race for the same tiles, so their samples may arrive after another has closed one.
-void threads_add_and_review_at_once() {
+void threads_add_and_review_at_once(bool weigh_by_pixel) {
   film::Settings settings = film::default_settings(100, 60);
   settings.tile_size = 16;
+  settings.weigh_by_pixel = weigh_by_pixel;
   film::Film film(settings);
   // The passes' bright samples may all find witnesses in time, but this one can't.
   EXPECT(film.add({{15.5, 15.5, {1e9, 1e9, 1e9}}}) == 0);
-  std::atomic<int64_t> pushed{1}, refused{0};
+  std::atomic<int64_t> pushed{1}, refused{0}, reported{0};
   std::mutex finals_mutex;
   std::map<int64_t, film::FinalTile> finals;
 
@@ -102,6 +118,11 @@ void threads_add_and_review_at_once() {
       for (int64_t tile : review.finished) {
         std::lock_guard lock(finals_mutex);
         EXPECT(finals.emplace(tile, film.final_tile(tile).value()).second);
+        film::TileReport report = film.report(tile).value();
+        for (const film::PixelReport &pixel : report.pixels) {
+          EXPECT(pixel.held == 0 && !pixel.is_wanted);
+          reported += pixel.accepted;
+        }
       }
       for (const film::Work &work : review.work) {
         std::vector<film::Sample> batch = rough_pass(work.area, random);
@@ -118,6 +139,7 @@ void threads_add_and_review_at_once() {
   film::Tally tally = film.tally();
   EXPECT(tally.received == pushed && tally.held == 0 && tally.rejected.uncorroborated > 0);
   EXPECT(tally.accepted + refused + tally.rejected.uncorroborated == pushed);
+  EXPECT(tally.accepted == reported);
   EXPECT(finals.size() == 7 * 4 && !film.final_tile(7 * 4) && !film.final_tile(-1));
 
   // Each tile, as it was when it was first handed out, is still what the picture shows.
@@ -136,8 +158,9 @@ void threads_add_and_review_at_once() {
 
 int main() {
   bad_samples_are_counted_and_left_out();
+  a_report_gives_each_pixel();
   bad_settings_are_refused();
   a_film_that_is_too_large_throws();
   running_out_of_memory_loses_just_the_film();
-  threads_add_and_review_at_once();
+  for (bool weigh_by_pixel : {false, true}) threads_add_and_review_at_once(weigh_by_pixel);
 }

@@ -36,7 +36,7 @@ int main(int argc, char **argv) {
   size_t most_bytes_a_pixel = settings.weigh_by_pixel ? 400 : 110;
   film::Film film(settings, most_bytes_a_pixel * settings.width * settings.height);
 
-  double adding = 0, reviewing = 0, previewing = 0;
+  double adding = 0, reviewing = 0, previewing = 0, reporting = 0;
   std::mt19937 random;
   std::vector<film::Sample> batch;
   std::vector<film::Work> tiles = film.review().work;
@@ -59,8 +59,15 @@ int main(int argc, char **argv) {
     EXPECT(color.red == level && color.green == 0 && color.blue == 1);
   }
 
+  for (const film::Work &work : tiles) {
+    film::TileReport report = timed(reporting, [&] { return film.report(work.tile).value(); });
+    for (const film::PixelReport &pixel : report.pixels) {
+      EXPECT(pixel.accepted == per_pixel && pixel.held == 0 && !pixel.is_wanted);
+    }
+  }
+
   int64_t samples = settings.width * settings.height * per_pixel;
   EXPECT(film.tally().accepted == samples);
-  std::printf("%.1f ns a sample, %.0f ms to review, %.0f ms to preview\n", adding * 1e9 / samples,
-              reviewing * 1e3, previewing * 1e3);
+  std::printf("%.1f ns a sample, %.0f ms to review, %.0f ms to preview, %.0f ms to report\n",
+              adding * 1e9 / samples, reviewing * 1e3, previewing * 1e3, reporting * 1e3);
 }

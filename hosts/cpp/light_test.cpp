@@ -27,6 +27,13 @@ std::vector<film::Sample> trace(Scene scene, film::Area area, int per_pixel, std
   return batch;
 }
 
+double mean_of(const film::Film &film) {
+  std::vector<film::Color> picture = film.preview();
+  double total = 0;
+  for (film::Color color : picture) total += color.red;
+  return total / picture.size();
+}
+
 // Renders 128 by 128 pixels with the defaults, 16 samples a pixel each pass.
 double mean_of_render(Scene scene) {
   film::Film film(film::default_settings(128, 128));
@@ -34,9 +41,33 @@ double mean_of_render(Scene scene) {
   for (auto work = film.review().work; !work.empty(); work = film.review().work) {
     for (const film::Work &item : work) EXPECT(film.add(trace(scene, item.area, 16, random)) == 0);
   }
-  double total = 0;
-  for (film::Color color : film.preview()) total += color.red;
-  return total / (128 * 128);
+  return mean_of(film);
+}
+
+struct Render {
+  double mean;
+  int64_t samples;
+};
+
+// The same, but it weighs by pixel, and traces only the pixels that are wanted.
+Render render_wanted(Scene scene) {
+  film::Settings settings = film::default_settings(128, 128);
+  settings.weigh_by_pixel = true;
+  film::Film film(settings);
+  std::mt19937 random;
+  for (auto work = film.review().work; !work.empty(); work = film.review().work) {
+    for (const film::Work &item : work) {
+      auto [area, pixels] = film.report(item.tile).value();
+      auto pixel = pixels.begin();
+      for (int64_t y = area.top; y < area.bottom; y++) {
+        for (int64_t x = area.left; x < area.right; x++, pixel++) {
+          if (!pixel->is_wanted) continue;
+          EXPECT(film.add(trace(scene, {x, y, x + 1, y + 1}, 16, random)) == 0);
+        }
+      }
+    }
+  }
+  return {mean_of(film), film.tally().received};
 }
 
 // Each tile has a star that's a quarter of a pixel wide, which its first pass may miss.
@@ -52,9 +83,24 @@ void each_star_that_is_hit_keeps_its_light() {
   EXPECT(std::abs(stars_shown / hit.size() - 1) < 0.15);
 }
 
+// Each tile has a star that's 0.4 of a pixel wide, this far from its top left corner on both axes.
+void stars_take_few_samples_and_keep_their_light(double center) {
+  std::set<std::pair<int, int>> hit;
+  Render render = render_wanted([&](double x, double y, double) {
+    auto is_on_star = [&](double along) { return std::abs(std::fmod(along, 32) - center) < 0.2; };
+    if (!is_on_star(x) || !is_on_star(y)) return 0.0;
+    hit.emplace(int(x / 32), int(y / 32));
+    return 100.0;
+  });
+  double stars_shown = render.mean * 128 * 128 / (100 * 0.4 * 0.4);
+  EXPECT(render.samples < 600'000);
+  EXPECT(std::abs(stars_shown / hit.size() - 1) < 0.15);
+}
+
 void a_caustic_keeps_its_light() {
   Scene caustic = [](double, double, double luck) { return luck < 0.001 ? 300.2 : 0.2; };
   EXPECT(std::abs(mean_of_render(caustic) - 0.5) < 0.02);
+  EXPECT(std::abs(render_wanted(caustic).mean - 0.5) < 0.05 * 0.5);
 }
 
 // Pushes all of each tile's samples at once, and gives the mean of the tiles' last columns.
@@ -85,6 +131,8 @@ void a_review_after_each_tile_leaves_no_dark_grid() {
 
 int main() {
   each_star_that_is_hit_keeps_its_light();
+  stars_take_few_samples_and_keep_their_light(16.5);  // Within one pixel.
+  stars_take_few_samples_and_keep_their_light(16);    // Across four.
   a_caustic_keeps_its_light();
   a_review_after_each_tile_leaves_no_dark_grid();
 }

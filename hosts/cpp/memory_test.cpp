@@ -50,6 +50,7 @@ void render_with_retries(film::Film &film) {
         EXPECT(retried([&] { return film.final_tile(index); }).value().pixels[0].red == 1);
       }
       EXPECT(retried([&] { return film.preview(); })[tile].red == 1);
+      EXPECT(retried([&] { return film.report(tile); }).value().pixels[0].accepted == 1);
       EXPECT(retried([&] { return film.tally(); }).received == tile + 1);
     }));
   }

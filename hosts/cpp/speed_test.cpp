@@ -1,5 +1,5 @@
 // Tests that `add` takes about as long however its samples are divided into tiles and batches,
-// and at most twice as long when it weighs them by pixel.
+// and at most twice as long when it weighs them by pixel, and that a report's time is for one tile.
 #include <algorithm>
 #include <ctime>
 #include <random>
@@ -70,6 +70,17 @@ void weighing_by_pixel_takes_at_most_twice_as_long() {
   EXPECT(ratios[ratios.size() / 2] <= 2);
 }
 
+std::clock_t time_to_report(int picture_side) {
+  film::Film film(film::default_settings(picture_side, picture_side));
+  std::clock_t start = std::clock();
+  for (int i = 0; i < 1000; i++) EXPECT(film.report(0).value().pixels.size() == 32 * 32);
+  return std::clock() - start;
+}
+
+void a_report_is_as_quick_in_a_large_picture() {
+  EXPECT(time_to_report(2048) < 10 * time_to_report(64));
+}
+
 }  // namespace
 
 int main() {
@@ -80,4 +91,5 @@ int main() {
   }
   a_large_tile_with_fireflies_can_be_filled_a_pixel_at_a_time();
   weighing_by_pixel_takes_at_most_twice_as_long();
+  a_report_is_as_quick_in_a_large_picture();
 }
