@@ -24,13 +24,20 @@ To start your own renderer, put this in place of demo.cpp.
 
 film::Color trace(double x, double y) { return {float(x / 64), float(y / 48), 0.5f}; }
 
+// How many samples the film has kept in a pixel, and how many were traced since that last grew.
+struct Progress {
+  int64_t kept = 0, tries = 0;
+};
+
 int main() {
   film::Settings settings = film::default_settings(64, 48);
+  settings.weigh_by_pixel = true;  // Since some pixels will get more samples than others.
   film::Film film(settings);
+  std::vector<Progress> progress(settings.width * settings.height);
   std::mt19937 random;
   auto jitter = [&] { return random() / 4294967296.0; };
 
-  for (int64_t pass = 0;; pass++) {
+  while (true) {
     film::Review review = film.review();
     for (int64_t index : review.finished) {
       film::FinalTile tile = film.final_tile(index).value();
@@ -38,16 +45,22 @@ int main() {
     }
     if (review.work.empty()) break;
 
-    // A pixel that only ever gets NaNs can't reach its minimum, so don't wait for it for ever.
-    if (pass == 4 * settings.quality.max_samples) {
-      std::fprintf(stderr, "gave up on tile %d\n", int(review.work[0].tile));
-      return 1;
-    }
-
     for (const film::Work &work : review.work) {
+      film::TileReport report = film.report(work.tile).value();
+      auto pixel = report.pixels.begin();
       std::vector<film::Sample> batch;
       for (int64_t row = work.area.top; row < work.area.bottom; row++) {
-        for (int64_t column = work.area.left; column < work.area.right; column++) {
+        for (int64_t column = work.area.left; column < work.area.right; column++, pixel++) {
+          if (!pixel->is_wanted) continue;
+
+          // A pixel that only ever gets NaNs can't reach its minimum, so don't wait for ever.
+          Progress &own = progress[row * settings.width + column];
+          if (pixel->accepted + pixel->held > own.kept) own = {pixel->accepted + pixel->held, 0};
+          if (own.tries++ == 4 * settings.quality.max_samples) {
+            std::fprintf(stderr, "gave up on pixel (%d, %d)\n", int(column), int(row));
+            return 1;
+          }
+
           double x = column + jitter(), y = row + jitter();
           batch.push_back({x, y, trace(x, y)});
         }

@@ -33,14 +33,40 @@ build $out/example.cpp
 $out/example > $out/example.txt
 printf 'tile %d is final, with %d pixels\n' 0 1024 1 1024 2 512 3 512 | diff - $out/example.txt
 
-# It gives up if one pixel only gets NaNs. If it didn't, timeout would exit with 124.
-sed '/^film::Color trace/s/{/{ if (int(x) == 5 \&\& int(y) == 5) { return {__builtin_nanf(""), 0, 0}; }/' \
-  $out/example.cpp > $out/bad_pixel.cpp
-build $out/bad_pixel.cpp
-status=0
-timeout 60 $out/bad_pixel > $out/bad_pixel.txt 2>&1 || status=$?
-[ $status -eq 1 ]
-echo 'gave up on tile 0' | diff - $out/bad_pixel.txt
+# Runs the example or the demo with some C++ before each path, which may return the color for
+# the position x, y. If one never stopped, timeout would exit with 124.
+run_with() {
+  line=$(printf %s "$2" | tr -d '\n')
+  case $1 in
+    example) sed "/^film::Color trace/s/{/{ $line /" $out/example.cpp ;;
+    demo) sed "/Vec light = /s/= \(.*\)/= [\&]() -> scene::Vec { $line return \1 }();/" hosts/cpp/demo.cpp ;;
+  esac > $out/changed_$1.cpp
+  build $out/changed_$1.cpp
+  status=0
+  timeout 60 $out/changed_$1 $out/changed.ppm > $out/$1.txt 2> $out/$1.errors || status=$?
+}
+
+check_giving_up() {
+  # It gives up if one pixel only gets NaNs.
+  run_with $1 'if (int(x) == 37 and int(y) == 5) { return {__builtin_nanf(""), 0, 0}; }'
+  [ $status -eq 1 ]
+  echo 'gave up on pixel (37, 5)' | diff - $out/$1.errors
+
+  # It doesn't if work creeps along a row, for some 7 times the passes that one pixel can need. Each
+  # pixel there finds a firefly halfway to max_samples, and only then is the next one wanted.
+  run_with $1 "static int paths[16];
+    if (x < 16 and int(y) == 5 and ++paths[int(x)] == (x < 1 ? 1 : $2 >> 1)) {
+      if (x >= 15) { std::fputs(\"reached the end\", stderr); }
+      return {100, 0, 0};
+    }"
+  [ $status -eq 0 ]
+  [ "$(cat $out/$1.errors)" = 'reached the end' ]
+}
+
+check_giving_up example 1024 &
+example_checks=$!
+check_giving_up demo 256
+wait $example_checks
 
 # A 4K frame, and then one so bright that every sample needs witnesses.
 build hosts/cpp/large_test.cpp

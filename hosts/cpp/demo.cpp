@@ -14,27 +14,52 @@ namespace {
 
 constexpr int width = 480, height = 270, samples_per_pass = 16;
 
-std::vector<film::Sample> trace_tile(film::Area area, scene::Random &random) {
+struct Pixel {
+  int64_t column, row;
+  int64_t kept;  // Its accepted and held samples.
+};
+
+// The pixels of one tile that a pass traces.
+struct Job {
+  int64_t tile;
+  std::vector<Pixel> pixels;
+};
+
+// How many samples the film has kept in a pixel, and how many were traced since that last grew.
+struct Progress {
+  int64_t kept = 0, tries = 0;
+};
+
+std::vector<Pixel> wanted_pixels(const film::TileReport &report) {
+  std::vector<Pixel> wanted;
+  auto pixel = report.pixels.begin();
+  for (int64_t row = report.area.top; row < report.area.bottom; row++) {
+    for (int64_t column = report.area.left; column < report.area.right; column++, pixel++) {
+      if (pixel->is_wanted) wanted.push_back({column, row, pixel->accepted + pixel->held});
+    }
+  }
+  return wanted;
+}
+
+std::vector<film::Sample> trace_pixels(const std::vector<Pixel> &pixels, scene::Random &random) {
   std::vector<film::Sample> batch;
-  for (int64_t row = area.top; row < area.bottom; row++) {
-    for (int64_t column = area.left; column < area.right; column++) {
-      for (int i = 0; i < samples_per_pass; i++) {
-        double x = column + random.fraction(), y = row + random.fraction();
-        scene::Vec light = scene::trace((x - width / 2) / height, y / height - 0.5, random);
-        batch.push_back({x, y, {float(light.x), float(light.y), float(light.z)}});
-      }
+  for (const Pixel &pixel : pixels) {
+    for (int i = 0; i < samples_per_pass; i++) {
+      double x = pixel.column + random.fraction(), y = pixel.row + random.fraction();
+      scene::Vec light = scene::trace((x - width / 2) / height, y / height - 0.5, random);
+      batch.push_back({x, y, {float(light.x), float(light.y), float(light.z)}});
     }
   }
   return batch;
 }
 
-void run_pass(film::Film &film, const std::vector<film::Work> &work, int64_t pass) {
+void run_pass(film::Film &film, const std::vector<Job> &jobs, int64_t pass) {
   std::atomic<size_t> next{0};
   auto take_tiles = [&] {
-    for (size_t i = next++; i < work.size(); i = next++) {
-      std::seed_seq seed{pass, work[i].tile};
+    for (size_t i = next++; i < jobs.size(); i = next++) {
+      std::seed_seq seed{pass, jobs[i].tile};
       scene::Random random{std::mt19937(seed)};
-      film.add(trace_tile(work[i].area, random));
+      film.add(trace_pixels(jobs[i].pixels, random));
     }
   };
   std::vector<std::future<void>> workers(std::max(1u, std::thread::hardware_concurrency()));
@@ -65,8 +90,10 @@ int main(int argc, char **argv) {
   film::Settings settings = film::default_settings(width, height);
   settings.tile_size = 16;
   settings.quality.max_samples = 256;
+  settings.weigh_by_pixel = true;
   film::Film film(settings);
 
+  std::vector<Progress> progress(width * height);
   std::string picture(3 * width * height, '\0');
   for (int pass = 0;; pass++) {
     film::Review review = film.review();
@@ -75,13 +102,24 @@ int main(int argc, char **argv) {
               << review.work.size() << " need work, " << film.tally().held << " samples held\n";
     if (review.work.empty()) break;
 
-    // A pixel that only ever gets NaNs would keep its tile on the list for ever.
-    if (pass * samples_per_pass >= 4 * settings.quality.max_samples) {
-      std::cerr << "gave up on tile " << review.work[0].tile << '\n';
-      return 1;
+    // Planning comes before any tracing, so that the threads' timing can't change the picture.
+    std::vector<Job> jobs;
+    for (const film::Work &work : review.work) {
+      jobs.push_back({work.tile, wanted_pixels(film.report(work.tile).value())});
+      for (const Pixel &pixel : jobs.back().pixels) {
+        // One that only ever gets NaNs would be wanted for ever. A limit on passes wouldn't do,
+        // since work can spread from pixel to pixel for any number of them.
+        Progress &own = progress[pixel.row * width + pixel.column];
+        if (pixel.kept > own.kept) own = {pixel.kept, 0};
+        if (own.tries >= 4 * settings.quality.max_samples) {
+          std::cerr << "gave up on pixel (" << pixel.column << ", " << pixel.row << ")\n";
+          return 1;
+        }
+        own.tries += samples_per_pass;
+      }
     }
 
-    run_pass(film, review.work, pass);
+    run_pass(film, jobs, pass);
   }
 
   film::Tally tally = film.tally();
