@@ -654,6 +654,9 @@ export fn Film.final_tile(self, tile: Int) -> FinalTile? {
 // Describes a tile's pixels as they stand, and not as of the last review. Returns none if there's
 // no such tile. Turn on `weigh_by_pixel` before you trace only the pixels that are wanted.
 export fn Film.report(self, tile: Int) -> TileReport? {
+  claim (result is not none) == (0 <= tile < @tiles.size)
+  claim if result is some(given) { given.describes(@tiles[tile], @tiles) }
+
   if 0 <= tile < @tiles.size { report_on(tile, @tiles, @grid) } else { none }
 }
 

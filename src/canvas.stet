@@ -86,6 +86,9 @@ fn Canvas.stride(self) -> Int {
 inline fn Canvas.corner(self, x: Coordinate, y: Coordinate) -> Size {
   require @area.has(x, y)
 
+  claim result + 2 * @reach * @stride() + 2 * @reach < @sums.size
+  claim if @is_by_pixel { result + pixel_patch_size(@reach) <= @sums.size }
+
   if @is_by_pixel { return @area.index_of(x, y) * pixel_patch_size(@reach) }
   (y - @area.top) * @stride() + x - @area.left
 }

@@ -1,6 +1,6 @@
 // Describes a tile's pixels, and says which of them a renderer should trace next.
 
-import ./grid { Area, Coordinate, Grid }
+import ./grid { Area, Coordinate, Grid, numbers_each_pixel_once, tiles_are_apart }
 import ./tiles { Tile, are_laid_out }
 
 pub data PixelReport {
@@ -18,27 +18,112 @@ pub data PixelReport {
 // The pixels are row by row.
 pub data TileReport { area: Area, pixels: List<PixelReport> }
 
+// The pixel is unsettled, in whichever tile it is.
+pub spec fn is_unsettled(tiles: [Tile], x: Int, y: Int) -> Bool {
+  opaque
+
+  any tile in tiles { tile.area().has(x, y) and tile.is_unsettled_at(x, y) }
+}
+
+spec fn is_by_unsettled(tiles: [Tile], x: Int, y: Int) -> Bool {
+  opaque
+
+  any v in y - 1..y + 2 {
+    any u in x - 1..x + 2 { is_unsettled(tiles, u, v) }
+  }
+}
+
+// This is the right report on one of a tile's pixels, which are numbered row by row.
+spec fn PixelReport.describes(self, at: Size, tile: Tile, has_unsettled_around: Bool) -> Bool {
+  (x, y) = (tile.area().x_of(at), tile.area().y_of(at))
+  at < tile.pixels.size
+    and @accepted == tile.canvas.samples_in(at)
+    and @held == tile.held.samples.count(sample => sample.is_in(x, y))
+    and identical(@noise, tile.pixels[at].noise(tile.quality.dark_level))
+    and (@accepted >= 2 or @noise == F64.infinity())
+    and @is_wanted
+      == (tile.is_sampling() and @accepted < tile.quality.max_samples and has_unsettled_around)
+}
+
+pub spec fn TileReport.describes(self, tile: Tile, tiles: [Tile]) -> Bool {
+  @area == tile.area() and @pixels.size == @area.pixel_count() and every at, pixel in @pixels {
+    pixel.describes(at, tile, is_by_unsettled(tiles, @area.x_of(at), @area.y_of(at)))
+  }
+}
+
 pub fn report_on(index: Size, tiles: [Tile], grid: Grid) -> TileReport {
   proved require are_laid_out(tiles, grid), index < tiles.size
+
+  claim result.describes(tiles[index], tiles)
 
   tile = tiles[index]
   area = tile.area()
   unsettled = find_unsettled(grid.around(area), tiles, grid)
   pixels = List.filled_by(area.pixel_count(), at => {
-    (x, y) = (area.x_of(at), area.y_of(at))
-    pixel = tile.pixels[at]
-    PixelReport {
-      accepted: pixel.count,
-      held: tile.held.at(x, y).size,
-      noise: pixel.noise(tile.quality.dark_level),
-      // Its neighbors bring an unsettled pixel witnesses, and find the rest of a rare light.
-      is_wanted: tile.is_sampling()
-        and pixel.count < tile.quality.max_samples
-        and unsettled.has_any_around(x, y),
-    }
+    report_on_pixel(at, tile, unsettled.has_any_around(area.x_of(at), area.y_of(at)))
   })
 
+  prove every at, pixel in pixels {
+    pixel.describes(at, tile, is_by_unsettled(tiles, area.x_of(at), area.y_of(at)))
+  } by {
+    sees_all_around(unsettled, area, tiles, grid, area.x_of(at), area.y_of(at))
+  }
+
   TileReport { area, pixels }
+}
+
+inline fn report_on_pixel(at: Size, tile: Tile, has_unsettled_around: Bool) -> PixelReport {
+  require at < tile.pixels.size
+
+  claim result.describes(at, tile, has_unsettled_around)
+
+  pixel = tile.pixels[at]
+  PixelReport {
+    accepted: pixel.count,
+    held: tile.held.at(tile.area().x_of(at), tile.area().y_of(at)).size,
+    noise: pixel.noise(tile.quality.dark_level),
+    // Its neighbors bring an unsettled pixel witnesses, and find the rest of a rare light.
+    is_wanted: tile.is_sampling()
+      and pixel.count < tile.quality.max_samples
+      and has_unsettled_around,
+  }
+}
+
+proof fn unsettled_in_own_tile(tiles: [Tile], grid: Grid, x: Coordinate, y: Coordinate) {
+  require are_laid_out(tiles, grid), x < grid.width, y < grid.height
+
+  claim is_unsettled(tiles, x, y) == tiles[grid.tile_at(x, y)].is_unsettled_at(x, y)
+
+  prove every index, tile in tiles {
+    if tile.area().has(x, y) { index == grid.tile_at(x, y) }
+  } by {
+    if tile.area().has(x, y) { tiles_are_apart(grid, index, x, y) }
+  }
+}
+
+proof fn sees_all_around(
+  mask: Mask,
+  area: Area,
+  tiles: [Tile],
+  grid: Grid,
+  x: Coordinate,
+  y: Coordinate,
+) {
+  require are_laid_out(tiles, grid),
+    area.right <= grid.width,
+    area.bottom <= grid.height,
+    area.has(x, y)
+  require every v: Int {
+    every u: Int {
+      mask.has(u, v) == (grid.around(area).has(u, v) and is_unsettled(tiles, u, v))
+    }
+  }
+
+  claim mask.has_any_around(x, y) == is_by_unsettled(tiles, x, y)
+
+  prove every v in y - 1..y + 2 {
+    every u in x - 1..x + 2 { mask.has(u, v) == is_unsettled(tiles, u, v) }
+  }
 }
 
 // Some of an area's pixels. There's a mark for each, row by row.
@@ -51,6 +136,10 @@ inline fn Mask.has(self, x: Int, y: Int) -> Bool {
 
 // Whether the mask has a pixel, or any of the eight around it.
 fn Mask.has_any_around(self, x: Coordinate, y: Coordinate) -> Bool {
+  claim result == any v in y - 1..y + 2 {
+    any u in x - 1..x + 2 { @has(u, v) }
+  }
+
   for v in y - 1..y + 2 {
     for u in x - 1..x + 2 {
       if @has(u, v) { return true }
@@ -64,10 +153,29 @@ fn Mask.has_any_around(self, x: Coordinate, y: Coordinate) -> Bool {
 fn find_unsettled(area: Area, tiles: [Tile], grid: Grid) -> Mask {
   proved require are_laid_out(tiles, grid), area.right <= grid.width, area.bottom <= grid.height
 
+  claim every y: Int {
+    every x: Int {
+      result.has(x, y) == (area.has(x, y) and is_unsettled(tiles, x, y))
+    }
+  }
+
   marks = List.filled_by(area.pixel_count(), at => {
     (x, y) = (area.x_of(at), area.y_of(at))
     tiles[grid.tile_at(x, y)].is_unsettled_at(x, y)
   })
 
-  Mask { area, marks }
+  mask = Mask { area, marks }
+  prove every y: Int {
+    every x: Int {
+      mask.has(x, y) == (area.has(x, y) and is_unsettled(tiles, x, y))
+    }
+  } by {
+    if area.has(x, y) {
+      numbers_each_pixel_once(area, x, y)
+      prove area.x_of(area.index_of(x, y)) == x and area.y_of(area.index_of(x, y)) == y
+      unsettled_in_own_tile(tiles, grid, x, y)
+    }
+  }
+
+  mask
 }
