@@ -367,6 +367,7 @@ fn Film.release_at(edit self, x: Coordinate, y: Coordinate) {
 // that takes samples has its pixel, or any of the eight around it.
 export fn Film.review(edit self) -> Review {
   claim every index, tile in @tiles { is_listed(result.work, index) == not tile.is_settled() }
+  claim every index, tile in @tiles { is_listed(result.work, index) == tile.is_sampling() }
   claim if result.work.is_empty() {
     every tile in @tiles { tile.is_finished() and tile.held.size == 0 }
   }
@@ -657,12 +658,30 @@ export fn Film.report(self, tile: Int) -> TileReport? {
   claim (result is not none) == (0 <= tile < @tiles.size)
   claim if result is some(given) { given.describes(@tiles[tile], @tiles) }
 
+  // **Counted once.** The tally adds up the same two numbers of each tile.
+  claim if result is some(given) { given.adds_up_to(@tiles[tile]) }
+
+  // **Work is wanted.** A review leaves just the unsettled tiles sampling, and lists just those.
+  claim if result is some(given) {
+    given.wants_each_unsettled(@tiles[tile])
+      and (@tiles[tile].is_settled() or given.wants_any())
+      and (@tiles[tile].is_sampling() or not given.wants_any())
+  }
+
   if 0 <= tile < @tiles.size { report_on(tile, @tiles, @grid) } else { none }
+}
+
+// **Final is final.** Every method meets this `require`, whatever it does to the tile's neighbors.
+pub proof fn keeps_a_final_report(before: Film, after: Film, tile: Size) {
+  require keeps_progress(before.tiles, after.tiles), before.final_tile(tile) is not none
+
+  claim identical(after.report(tile), before.report(tile))
 }
 
 export fn Film.tally(self) -> Tally {
   // **Counted once.**
   claim result.received == @received and result.rejected == @rejected
+  claim result.accepted == @tiles.sum(tile => tile.canvas.sample_count)
   claim result.held == @tiles.sum(tile => tile.held.size)
   claim result.received == result.accepted + result.held + result.rejected.total()
 

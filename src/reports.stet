@@ -1,7 +1,10 @@
 // Describes a tile's pixels, and says which of them a renderer should trace next.
 
+part proofs/reports
+
 import ./grid { Area, Coordinate, Grid, numbers_each_pixel_once, tiles_are_apart }
-import ./tiles { Tile, are_laid_out }
+import ./samples { Checked }
+import ./tiles { Tile, are_laid_out, settled_by_pixel }
 
 pub data PixelReport {
   // How many accepted samples fell in the pixel.
@@ -51,10 +54,28 @@ pub spec fn TileReport.describes(self, tile: Tile, tiles: [Tile]) -> Bool {
   }
 }
 
+pub spec fn TileReport.adds_up_to(self, tile: Tile) -> Bool {
+  @pixels.sum(pixel => pixel.accepted) == tile.canvas.sample_count
+    and @pixels.sum(pixel => pixel.held) == tile.held.size
+}
+
+pub spec fn TileReport.wants_any(self) -> Bool {
+  any pixel in @pixels { pixel.is_wanted }
+}
+
+pub spec fn TileReport.wants_each_unsettled(self, tile: Tile) -> Bool {
+  @pixels.size == tile.pixels.size and every at, pixel in tile.pixels {
+    @pixels[at].is_wanted or pixel.is_settled(tile.quality, tile.held.has_any_in(tile.area(), at))
+  }
+}
+
 pub fn report_on(index: Size, tiles: [Tile], grid: Grid) -> TileReport {
   proved require are_laid_out(tiles, grid), index < tiles.size
 
   claim result.describes(tiles[index], tiles)
+  claim result.adds_up_to(tiles[index])
+  claim result.wants_each_unsettled(tiles[index])
+  claim tiles[index].is_settled() or result.wants_any()
 
   tile = tiles[index]
   area = tile.area()
@@ -69,7 +90,10 @@ pub fn report_on(index: Size, tiles: [Tile], grid: Grid) -> TileReport {
     sees_all_around(unsettled, area, tiles, grid, area.x_of(at), area.y_of(at))
   }
 
-  TileReport { area, pixels }
+  report = TileReport { area, pixels }
+  proof adds_up(report, tile, tiles)
+  proof wants_the_unsettled(report, index, tiles)
+  report
 }
 
 inline fn report_on_pixel(at: Size, tile: Tile, has_unsettled_around: Bool) -> PixelReport {
@@ -86,43 +110,6 @@ inline fn report_on_pixel(at: Size, tile: Tile, has_unsettled_around: Bool) -> P
     is_wanted: tile.is_sampling()
       and pixel.count < tile.quality.max_samples
       and has_unsettled_around,
-  }
-}
-
-proof fn unsettled_in_own_tile(tiles: [Tile], grid: Grid, x: Coordinate, y: Coordinate) {
-  require are_laid_out(tiles, grid), x < grid.width, y < grid.height
-
-  claim is_unsettled(tiles, x, y) == tiles[grid.tile_at(x, y)].is_unsettled_at(x, y)
-
-  prove every index, tile in tiles {
-    if tile.area().has(x, y) { index == grid.tile_at(x, y) }
-  } by {
-    if tile.area().has(x, y) { tiles_are_apart(grid, index, x, y) }
-  }
-}
-
-proof fn sees_all_around(
-  mask: Mask,
-  area: Area,
-  tiles: [Tile],
-  grid: Grid,
-  x: Coordinate,
-  y: Coordinate,
-) {
-  require are_laid_out(tiles, grid),
-    area.right <= grid.width,
-    area.bottom <= grid.height,
-    area.has(x, y)
-  require every v: Int {
-    every u: Int {
-      mask.has(u, v) == (grid.around(area).has(u, v) and is_unsettled(tiles, u, v))
-    }
-  }
-
-  claim mask.has_any_around(x, y) == is_by_unsettled(tiles, x, y)
-
-  prove every v in y - 1..y + 2 {
-    every u in x - 1..x + 2 { mask.has(u, v) == is_unsettled(tiles, u, v) }
   }
 }
 

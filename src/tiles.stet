@@ -186,7 +186,7 @@ pub fn Tile.review(edit self) -> Shortfall? {
   @known_shortfall
 }
 
-proof fn settled_by_pixel(tile: Tile) {
+pub proof fn settled_by_pixel(tile: Tile) {
   spec area = tile.area()
   claim tile.is_settled() == are_settled(tile.pixels, area, tile.held, tile.quality)
 
