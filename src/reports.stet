@@ -2,7 +2,7 @@
 
 part proofs/reports
 
-import ./grid { Area, Coordinate, Grid, numbers_each_pixel_once, tiles_are_apart }
+import ./grid { Area, Coordinate, Grid, numbers_each_pixel_once }
 import ./samples { Checked }
 import ./tiles { Tile, are_laid_out, settled_by_pixel }
 
@@ -158,7 +158,6 @@ fn find_unsettled(area: Area, tiles: [Tile], grid: Grid) -> Mask {
     }
   } by {
     if area.has(x, y) {
-      numbers_each_pixel_once(area, x, y)
       prove area.x_of(area.index_of(x, y)) == x and area.y_of(area.index_of(x, y)) == y
       unsettled_in_own_tile(tiles, grid, x, y)
     }

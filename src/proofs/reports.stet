@@ -9,9 +9,6 @@ proof fn adds_up(report: TileReport, tile: Tile, tiles: [Tile]) {
   claim report.adds_up_to(tile)
 
   first_pixels_add_up(report.pixels.size, report, tile, tiles)
-  prove every sample in tile.held.samples {
-    is_among_first(report.pixels.size, tile.area(), sample)
-  }
 }
 
 spec fn is_among_first(count: Int, area: Area, sample: Checked) -> Bool {
@@ -62,9 +59,7 @@ proof fn wants_the_unsettled(report: TileReport, index: Size, tiles: [Tile]) {
   } by {
     spec x = tile.area().x_of(at)
     spec y = tile.area().y_of(at)
-    prove tile.area().has(x, y) and tile.area().index_of(x, y) == at
     prove if tile.is_unsettled_at(x, y) { is_unsettled(tiles, x, y) }
-    prove if is_unsettled(tiles, x, y) { is_by_unsettled(tiles, x, y) }
   }
 }
 
@@ -75,8 +70,6 @@ proof fn unsettled_in_own_tile(tiles: [Tile], grid: Grid, x: Coordinate, y: Coor
 
   prove every index, tile in tiles {
     if tile.area().has(x, y) { index == grid.tile_at(x, y) }
-  } by {
-    if tile.area().has(x, y) { tiles_are_apart(grid, index, x, y) }
   }
 }
 
@@ -99,8 +92,4 @@ proof fn sees_all_around(
   }
 
   claim mask.has_any_around(x, y) == is_by_unsettled(tiles, x, y)
-
-  prove every v in y - 1..y + 2 {
-    every u in x - 1..x + 2 { mask.has(u, v) == is_unsettled(tiles, u, v) }
-  }
 }
