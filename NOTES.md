@@ -1,7 +1,7 @@
 # Notes
 
 ## Open questions
-None.
+- Does the limit of 400 bytes a pixel with `weigh_by_pixel` on cover tiles of 1 or 2 pixels? It's taken not to. They take about 750 and 450, since each tile has a cost of its own, and tiles of 1 pixel take as much with the setting off.
 
 ## Rules that always hold
 1. **Counted once.** Every sample that I push is counted exactly once, as accepted, held or rejected. The reports of all tiles add up to the tally's accepted and held samples.
@@ -16,7 +16,7 @@ None.
 10. **Work is wanted.** Right after a review, a tile has a wanted pixel exactly when it is listed, and every unsettled pixel is wanted.
 
 ## Other rules
-- The minimum is for each pixel, and counts accepted samples. A pixel that only gets invalid ones keeps its tile on the work list, so a renderer needs its own limit. That has to be for each pixel, since a healthy render may take any number of passes.
+- The minimum is for each pixel, and counts accepted samples. A pixel that only gets invalid ones keeps its tile on the work list, so a renderer needs its own limit. That has to be for each pixel, since a healthy render may take any number of passes. The demo and README.md's example give up on a wanted pixel, and name it, once none of its last 4 times `max_samples` samples was accepted or held.
 - A noisy pixel is settled at `max_samples`.
 - A negative channel is invalid, however small.
 - With `weigh_by_pixel` off, a renderer should spread its samples evenly within a tile. Uneven ones are taken, but a pixel leans toward a neighbor in its tile that has more.

@@ -1,6 +1,6 @@
 # film
 
-Gathers a renderer's light samples into finished tiles. Your C++ renderer does the tracing and pushes batches of samples. The library spreads each over nearby pixels, holds fireflies aside until other samples corroborate them, says which tiles are still too noisy, and hands out each tile once its neighbors can no longer change it.
+Gathers a renderer's light samples into finished tiles. Your C++ renderer does the tracing and pushes batches of samples. The library spreads each over nearby pixels, holds fireflies aside until other samples corroborate them, says which tiles and pixels need more samples, and hands out each tile once its neighbors can no longer change it.
 
 ## Build and run
 You need Stet, and GCC or Clang with C++17. This builds the library and the demo, a small path tracer.
@@ -76,11 +76,14 @@ int main() {
 |-|-|
 | `add(batch)` | Takes samples from anywhere in the picture, and returns how many it rejected. |
 | `review()` | Lists the tiles that need work, noisiest first, and those that have just finished. A tile that leaves the work list takes no more samples. |
+| `report(index)` | Gives any tile's area and, for each pixel as it stands, its `accepted` and `held` samples, its `noise` and whether it `is_wanted`. It gives nothing if there's no such tile. |
 | `final_tile(index)` | Gives a finished tile's area and pixels. |
 | `preview()` | Gives the whole picture as it stands. |
 | `tally()` | Counts the samples that are accepted, held, or rejected as invalid, outside, late or uncorroborated. |
 
-Colors are linear, positions are in pixels from the top left, and pixels come row by row. Tiles may get very different numbers of samples. Within a tile, a pixel leans toward a neighbor that has more samples than it does, so spread them evenly.
+Colors are linear, positions are in pixels from the top left, and pixels come row by row. Tiles may get very different numbers of samples. Within a tile, a pixel leans toward a neighbor that has more samples than it does, unless `weigh_by_pixel` is on. So **turn `weigh_by_pixel` on before you follow the report,** and without it, spread a tile's samples evenly.
+
+A pixel is wanted if its tile hasn't left the work list, it has fewer than `max_samples` accepted, and it or one of the eight around it needs more samples, in whichever tile. The neighbors bring witnesses, and find the rest of a rare light. This is only advice: a sample for an unwanted pixel is taken like any other, and may make it wanted again. Work can spread from pixel to pixel, so a healthy render may take any number of passes. Limit the tries for each pixel instead, as the example does.
 
 A sample with a negative channel is invalid, however small that is. So a spectral renderer should push XYZ, or bring its colors into gamut first.
 
@@ -102,33 +105,38 @@ The defaults suit a scene in which white is about 1.
 | `outliers.threshold` | 8 | A sample with a channel above this is held. Infinity holds none |
 | `outliers.witnesses` | 3 | It's accepted once this many others (1 to 255), in its pixel or the eight around it, |
 | `outliers.ratio` | 4 | are at least 1 / ratio as bright |
+| `weigh_by_pixel` | `false` | Averages each pixel's samples on their own, and mixes those averages by how much of the filter lies over each pixel. It changes nothing but colors |
 
-A pixel that holds a sample needs more samples, however low its noise, until it holds none or has `max_samples` accepted. So one true firefly can cost its tile `max_samples` for each pixel, which with the defaults is 64 times the minimum. Such a tile may be listed with a noise of 0.
+A pixel that holds a sample needs more samples, however low its noise, until it holds none or has `max_samples` accepted. So one true firefly can cost `max_samples`, which with the defaults is 64 times the minimum, for each of nine pixels if you follow the report, or else for each of its tile's. Such a tile may be listed with a noise of 0.
 
 A sample at a tile's edge stays held after its tile leaves the work list, for as long as a witness could arrive in the next tile. So a firefly there also delays its own final tile, and those within the filter's reach. In return, if no sample is late, the same samples give the same final picture, but for rounding, whenever you review.
 
 A small or rare light, such as a star or a caustic, can still be lost in two ways:
-- No sample hits it before its tile leaves the work list. Raise `min_samples`.
+- No sample hits it before its tile leaves the work list, or if you follow the report, while its pixel is wanted. Raise `min_samples`.
 - It has too few witnesses by `max_samples`. Raise that, or raise `threshold` above the light.
 
-With the defaults, a sample takes about 60 ns on one server core when batches go tile by tile, or 160 ns in a scene that's full of fireflies. A film takes about 105 bytes a pixel, and 120 for each held sample. That's 0.9 GB at 4K, where a preview or a review of every tile takes about 0.5 s.
+With the defaults, a sample takes about 60 ns on one server core when batches go tile by tile, or 160 ns in a scene that's full of fireflies. A film takes about 105 bytes a pixel, and 120 for each held sample. That's 0.9 GB at 4K, where a preview or a review of every tile takes about 0.5 s. A report takes about 40 ns for each of its tile's pixels.
+
+With `weigh_by_pixel` on and the default filter, adding takes up to twice as long, and typically 1.4 times. A film takes about 360 bytes a pixel, or 3 GB at 4K, where making it, a preview or a review of every tile takes about 1.5 s. It stays under 400 bytes unless tiles are 1 or 2 pixels wide, when it takes about 750 or 450. A wider filter costs more, since a pixel keeps 32 bytes for each one that its samples can light. That comes to about 870 bytes a pixel at a radius of 2.5, and 35 KB at 16.
 
 ## What's proved
 These hold for all settings and any series of calls. The proofs cover the Stet library, and not the C++ class over it.
 
-- **Counted once.** Accepted, held and rejected samples always add up to the number pushed. `add` rejects just the samples that are invalid, are outside the picture or fall in a tile that has left the work list, and returns how many those were. Each other sample is in its own tile exactly once, accepted or held, for as long as a witness for it could arrive. Whether a valid sample's rejection is counted as outside, late or uncorroborated is only tested.
+- **Counted once.** Accepted, held and rejected samples always add up to the number pushed. `add` rejects just the samples that are invalid, are outside the picture or fall in a tile that has left the work list, and returns how many those were. Each other sample is in its own tile exactly once, accepted or held, for as long as a witness for it could arrive. Whether a valid sample's rejection is counted as outside, late or uncorroborated is only tested. The reports of all tiles add up to the tally's accepted and held samples.
 - **No contamination.** `add` counts a sample with a NaN, an infinity or a negative channel as invalid, and never accepts it, holds it or takes it as a witness. A tile's light and noise only change when it accepts a sample. Every channel of a preview or a final tile is finite and not negative. That a batch gives exactly the same picture with and without its invalid samples is only tested.
 - **Enough samples.** At least `min_samples` accepted samples fell in each pixel of a final tile.
-- **Final is final.** Once `final_tile` gives a tile, it gives the same one after any later call. That previews show those same pixels is only tested.
+- **Final is final.** Once `final_tile` gives a tile, it gives the same one after any later call, and so does `report`. That previews show those same pixels is only tested.
 - **Tiles wait for their neighbors.** After a review, a tile is finished exactly when none within the filter's reach, itself included, takes samples or holds one, and that reach covers `filter_radius`. That it's no wider than it needs to be, and that neighbors' light is blended without a seam, is only tested.
 - **No lone fireflies.** Every accepted sample that's brighter than the threshold has its witnesses among the samples that `add` let in. No sample is still held when a call returns if it has them, in whichever tile, or needs none.
 - **Time for witnesses.** No tile leaves the work list while one of its pixels holds a sample and has fewer than `max_samples` accepted.
 - **No early rejection.** A sample without its witnesses stays held exactly as long as its pixel, or one of the eight around it, is in a tile on the work list. The accepted samples are always just those that `add` let in and that have their witnesses or need none, whenever the reviews came. That they then give the same colors, but for rounding, is only tested.
 - **Reviews.** `finished` lists just the tiles that this review finished, each once and by rising number, and no other call finishes one. A tile is on the work list exactly when one of its pixels needs more samples. It's there once, with its own area and an up-to-date shortfall, and once it has left, it never returns. If the list is empty, every tile is finished and nothing is held. The measure of noise, the numbers in a shortfall and the list's order are only tested.
+- **Reports.** Every tile has one at any time, and no other number does. It has the tile's area, and for each pixel, how many accepted and held samples fell in it, and the noise that a review would go by, which is infinite below two accepted samples. A pixel is wanted exactly as described above.
+- **Work is wanted.** Every pixel that needs more samples is wanted. Right after a review, a tile has a wanted pixel exactly when it's listed.
 - No index or sum goes out of range, short of 2^56 samples.
 
-No proof says which color a pixel gets. That, and the rest of what's only tested above, is checked by examples, by generated batches and against a slow model (tests/model.tests). The model renders small pictures to their end, with every filter, tiles of up to 32 pixels and radii of up to 16.
+No proof says which color a pixel gets. So it's only tested that `weigh_by_pixel` gives the colors that tiles of 1 pixel do, that a pixel's part in them doesn't depend on its number of samples, and that the setting changes nothing else. That, and the rest of what's only tested above, is checked by examples, by generated batches and against a slow model (tests/model.tests). The model renders small pictures to their end, with every filter, both ways of weighing, tiles of up to 32 pixels and radii of up to 16.
 
-test/hosts.sh tests the C++ class, with four threads at once, too little memory and a 4K frame, and checks that small batches and large tiles don't slow `add` much. It checks that stars and a caustic keep their light, and that reviews leave no dark grid. It also runs the demo, and the example above, both as written and with a pixel that only gets NaNs.
+test/hosts.sh tests the C++ class, with four threads at once, too little memory and a 4K frame, and checks that small batches and large tiles don't slow `add` much, and what `weigh_by_pixel` costs. It checks that stars and a caustic keep their light, whether whole tiles or only wanted pixels are traced, and that reviews leave no dark grid. It also runs the demo and the example above as they're written, with a pixel that only gets NaNs, and with work that creeps from pixel to pixel.
 
 Two things are checked at run time, as a film is made: the settings, and that each of the filter's weights is from 0 to 1, which the proof of finite pixels relies on.
