@@ -17,7 +17,10 @@ $out/speed_test &
 speed_test=$!
 trap wait EXIT
 
-for test in film_test light_test memory_test; do
+(build hosts/cpp/light_test.cpp; $out/light_test) &
+light_test=$!
+
+for test in film_test memory_test; do
   build hosts/cpp/$test.cpp
   $out/$test
 done
@@ -75,4 +78,5 @@ for weighing in by_tile by_pixel; do
   $out/large_test 1920 1080 4 500 $weighing
 done
 
+wait $light_test
 wait $speed_test
