@@ -62,6 +62,9 @@ pub fn Tile.shortfall(self) -> Shortfall? { find_shortfall(@pixels, @area(), @he
 pub inline fn Tile.is_unsettled_at(self, x: Int, y: Int) -> Bool {
   require @area().has(x, y)
 
+  spec is_holding = @held.samples.any(sample => sample.is_in(x, y))
+  claim result != @pixels[@area().index_of(x, y)].is_settled(@quality, is_holding)
+
   index = @area().index_of(x, y)
   not @pixels[index].is_settled(@quality, @held.has_any_in(@area(), index))
 }
