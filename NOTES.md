@@ -1,23 +1,26 @@
 # Notes
 
 ## Open questions
-- Does the limit of 400 bytes a pixel with `weigh_by_pixel` on cover tiles of 1 or 2 pixels? It's taken not to. They take about 750 and 450, since each tile has a cost of its own, and tiles of 1 pixel take as much with the setting off.
+- Should a pixel below `min_samples` count as settled once time is up? The deadline ticket says that every pixel does, but SPEC.md and rule 3 forbid finishing its tile, and the ticket doesn't name them. So it's taken not to. The pixel stays wanted and its tile stays on the work list, holding up its neighbors as usual, until it has the minimum.
 
 ## Rules that always hold
 1. **Counted once.** Every sample that I push is counted exactly once, as accepted, held or rejected. The reports of all tiles add up to the tally's accepted and held samples.
 2. **No contamination.** An invalid number never gets into a pixel.
-3. **Enough samples.** No tile is finished before each of its pixels has the minimum sample count.
+3. **Enough samples.** No tile is finished before each of its pixels has the minimum sample count, even if time is up.
 4. **Final is final.** A finished tile's pixels and its report never change.
 5. **No seams.** A sample near a tile's edge lights the pixels on both sides, and a tile isn't finished while a neighbor could still light it.
 6. **No lone fireflies.** An extremely bright sample stays out of the picture until others corroborate it, and goes in once they do.
-7. **Time for witnesses.** No tile leaves the work list while one of its pixels holds a sample and is below `max_samples`.
+7. **Time for witnesses.** Until time is up, no tile leaves the work list while one of its pixels holds a sample and is below `max_samples`.
 8. **No early rejection.** A sample is only rejected as uncorroborated once no witness can arrive any more. So when none is late, the same samples give the same final picture, but for rounding, whenever the reviews came.
 9. **No leaning.** With `weigh_by_pixel` on, a pixel's part in the picture doesn't depend on how many samples it got. Accepting each of its samples twice changes no color, but for rounding.
 10. **Work is wanted.** Right after a review, a tile has a wanted pixel exactly when it is listed, and every unsettled pixel is wanted.
+11. **A deadline changes no color.** With no sample pushed after I say that time is up, each final tile has just the pixels that a preview showed before.
 
 ## Other rules
 - The minimum is for each pixel, and counts accepted samples. A pixel that only gets invalid ones keeps its tile on the work list, so a renderer needs its own limit. That has to be for each pixel, since a healthy render may take any number of passes. The demo and README.md's example give up on a wanted pixel, and name it, once none of its last 4 times `max_samples` samples was accepted or held.
 - A noisy pixel is settled at `max_samples`.
+- Once time is up, `min_samples` stands in for `max_samples` in the rules below, for good. So a pixel that has the minimum is settled, however noisy it is and whatever it holds, and isn't wanted even beside one that lacks it.
+- Saying that time is up closes and finishes no tile, and changes no count, noise or color. Until the next review, samples are taken as before. Saying it again, or after the render has ended, changes nothing.
 - A negative channel is invalid, however small.
 - With `weigh_by_pixel` off, a renderer should spread its samples evenly within a tile. Uneven ones are taken, but a pixel leans toward a neighbor in its tile that has more.
 - With it on, the colors are those that tiles of 1 pixel give with it off, but for rounding. It changes no count, noise, review or report.
