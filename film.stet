@@ -78,6 +78,7 @@ pub type Film {
   grid: Grid,
   kernel: Kernel,
   weigh_by_pixel: Bool,
+  // The caller's, but with `max_samples` lowered to `min_samples` once time is up.
   quality: Quality,
   evidence: Evidence,
   tiles: List<Tile>,
@@ -90,7 +91,11 @@ pub type Film {
     tile.canvas.area == @grid.area(index)
       and tile.canvas.reach == @kernel.reach
       and tile.canvas.is_by_pixel == @weigh_by_pixel
-      and identical(tile.quality, @quality)
+  }
+  // A tile keeps the maximum that it left the work list with.
+  claim every tile in @tiles {
+    identical(tile.quality, @quality)
+      or (not tile.is_sampling() and identical(tile.quality.minimum_only(), @quality))
   }
   // **Counted once.**
   claim @received == @tiles.sum(tile => tile.kept()) + @rejected.total()
@@ -124,7 +129,11 @@ pub type Film {
   // No sample is held any longer than a witness could arrive.
   claim every tile in @tiles { is_hopeful(tile, @tiles) }
   // **Enough samples.** The minimum stays what the caller set.
-  claim every method { identical(@quality, old @quality) }
+  claim every method {
+    identical(@quality.minimum_only(), (old @quality).minimum_only())
+  }
+  // **Time for witnesses.** So does the maximum, until time is up.
+  claim every method except [declare_time_up] { identical(@quality, old @quality) }
   // So do the other settings.
   claim every method {
     @grid == old @grid
@@ -360,6 +369,18 @@ fn Film.release_at(edit self, x: Coordinate, y: Coordinate) {
   }
 
   @tiles[@grid.tile_at(x, y)].release(x, y, @evidence, @kernel)
+}
+
+// Says that time is up, which can't be undone. From now on `max_samples` is `min_samples`, so a
+// pixel that has the minimum is settled, however noisy it is and whatever it holds. Tiles go on
+// taking samples until the next review, which finishes them in the usual way.
+export fn Film.declare_time_up(edit self) {
+  if @quality.max_samples == @quality.min_samples { return }
+
+  @quality = @quality.minimum_only()
+  for edit tile in @tiles {
+    if tile.is_sampling() { tile.settle_for_minimum() }
+  }
 }
 
 // Decides which tiles need more samples. The others take no more from now on, and each is finished

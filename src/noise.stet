@@ -22,6 +22,9 @@ pub data Quality {
     noise_target >= 0.0, "noise_target must be 0 or more",
     dark_level > 0.0 and dark_level.is_finite(), "dark_level must be finite and above 0"
 
+// What's asked of a pixel once time is up.
+pub fn Quality.minimum_only(self) -> Quality { Quality { ..self, max_samples: @min_samples } }
+
 // The running mean of a pixel's samples, and their squared distances from it in all three channels.
 pub type Estimate { pub readonly count: Size, mean: [F64; 3], squared_error: F64 }
 

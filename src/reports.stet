@@ -14,7 +14,8 @@ pub data PixelReport {
   // To compare with `noise_target`. It's infinite below two accepted samples.
   noise: F64,
   // Its tile hasn't left the work list, it has fewer than `max_samples` accepted, and it or one of
-  // the eight pixels around it is unsettled. This is only advice.
+  // the eight pixels around it is unsettled. Once time is up, it also has to have fewer than
+  // `min_samples`. This is only advice.
   is_wanted: Bool,
 }
 

@@ -18,7 +18,7 @@ pub type Tile {
   pub readonly canvas: Canvas,
   pub readonly pixels: List<Estimate>,
   pub readonly held: Held = Held.new(),
-  // What the last review found, if no sample has been accepted or held since.
+  // What the last review found, if neither the samples nor the quality have changed since.
   known_shortfall: Shortfall? = none,
 }
   claim @pixels.size == @canvas.area.pixel_count()
@@ -174,6 +174,12 @@ pub fn Tile.release(edit self, x: Int, y: Int, evidence: Evidence, kernel: Kerne
 
     @offer(sample, evidence, kernel)
   }
+}
+
+// From now on, a pixel is settled once it has the minimum, however noisy and whatever it holds.
+pub fn Tile.settle_for_minimum(edit self) {
+  @quality = @quality.minimum_only()
+  @known_shortfall = none
 }
 
 // Returns what the tile still lacks. If that's nothing, it stops taking samples.
