@@ -780,3 +780,44 @@ test "after a deadline, a sample still waits for witnesses in a tile that's belo
   film.push(3, 0, [1.0, 1.0])
   expect film.progress() == ([], [0, 1]) and film.final_pixels(0) == [gray(1.0), gray(34.0)]
 }
+
+test "a deadline ends any render that has its minimum, with the picture that it had" (seed: u32) {
+  var rng = random.new(seed)
+  settings = Settings {
+    ..small(1 + rng.below(9), 1 + rng.below(7), 8),
+    tile_size: 1 + rng.below(4),
+    filter: :gaussian,
+    filter_radius: 0.5 + F64(rng.below(3)),
+    weigh_by_pixel: each(false, true),
+  }
+
+  // Earlier reviews leave some tiles finished, and some waiting with samples that they hold.
+  var film = Film.new(settings)
+  for tile in 0..film.tiles.size { film.cover(tile, [1.0, 1.0]) }
+  for _ in 0..rng.below(4) {
+    _ = film.add(
+      List.filled_by(
+        rng.below(3 * settings.width * settings.height),
+        _ => at(
+          F64(settings.width) * rng.float(),
+          F64(settings.height) * rng.float(),
+          if rng.below(4) == 0 { F32(2 << rng.below(7)) } else { 1.0 },
+        ),
+      )
+    )
+
+    _ = film.review()
+  }
+
+  (preview, before) = (film.preview(), film.tally())
+  film.declare_time_up()
+  expect film.work_list() == []
+  expect film.tally().accepted == before.accepted and film.tally().held == 0
+  expect film.tally().rejected.uncorroborated == before.rejected.uncorroborated + before.held
+  for tile in 0..film.tiles.size {
+    area = film.grid.area(tile)
+    expect film.final_pixels(tile) == List.filled_by(area.pixel_count(), index => {
+      preview[area.y_of(index) * settings.width + area.x_of(index)]
+    })
+  }
+}

@@ -13,7 +13,13 @@ import /src/samples { Color, Sample }
 
 type Fate = accepted | held | invalid | outside | late | uncorroborated
 type Entry { sample: Sample, fate: Fate }
-type Model { settings: Settings, entries: List<Entry> = [], closed: Set<Int> = Set() }
+
+type Model {
+  settings: Settings,
+  entries: List<Entry> = [],
+  closed: Set<Int> = Set(),
+  is_time_up: Bool = false,
+}
 
 fn channels(color: Color) -> List<F64> { [F64(color.red), F64(color.green), F64(color.blue)] }
 fn brightest(sample: Sample) -> F64 { channels(sample.color).max() else panic("there are three") }
@@ -102,6 +108,7 @@ fn Model.needs_more(self, x: Int, y: Int) -> Bool {
   quality = @settings.quality
   own = @accepted_in(x, y)
   if own.size >= quality.max_samples { return false }
+  if @is_time_up { return own.size < quality.min_samples }
 
   own.size < quality.min_samples or @noise(own) > quality.noise_target or @held_in(x, y) > 0
 }
@@ -318,6 +325,7 @@ fn check_reports(real: Film, model: Model) {
       is_wanted = not model.closed.has(tile)
         and own.size < model.settings.quality.max_samples
         and unsettled.any(((u, v)) => (u - x).abs() <= 1 and (v - y).abs() <= 1)
+        and (not model.is_time_up or model.needs_more(x, y))
 
       pixel = report.pixels[at]
       expect pixel.accepted == own.size and pixel.held == model.held_in(x, y)
@@ -345,8 +353,9 @@ fn check_work(work: [Work], model: Model) {
 }
 
 // Renders a picture to its end, and compares the two after every call. Random samples alone would
-// seldom close a large tile, so each also gets a closing batch at some point.
-fn check_render(edit rng: random.Rng, settings: Settings, batches: Int) {
+// seldom close a large tile, so each also gets a closing batch at some point. Time is up after the
+// batch that's numbered `deadline`, and that's said again after each later one.
+fn check_render(edit rng: random.Rng, settings: Settings, batches: Int, deadline: Int? = none) {
   var real = Film.new(settings), model = Model { settings }, finished = Set<Int>()
   tiles = List.filled_by(model.tile_count(), tile => tile)
   for round in 0..=batches {
@@ -364,6 +373,14 @@ fn check_render(edit rng: random.Rng, settings: Settings, batches: Int) {
     expect real.add(batch) == model.tally().rejected.total() - rejected_before
     expect real.tally() == model.tally()
     check_reports(real, model)
+
+    if deadline is some(first) and round >= first {
+      shown = real.preview()
+      model.is_time_up = true
+      real.declare_time_up()
+      expect real.tally() == model.tally() and real.preview() == shown
+      check_reports(real, model)
+    }
 
     if is_last or rng.below(3) > 0 {
       model.review()
@@ -401,6 +418,14 @@ test "a film agrees with the model after each batch and review" (seed: u32) {
   var rng = random.new(seed)
   settings = any_settings(edit rng)
   check_render(edit rng, settings, 8)
+}
+
+test "a film that runs out of time agrees with the model" (seed: u32) {
+  set_time_limit(120s)
+  var rng = random.new(seed)
+  settings = any_settings(edit rng)
+  deadline = rng.below(5)
+  check_render(edit rng, settings, 6, deadline)
 }
 
 // The model's time goes with the square of the pixels, so a long picture has to be thin.
