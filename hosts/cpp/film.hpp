@@ -92,6 +92,12 @@ class Film {
 
   int64_t add(const std::vector<Sample> &batch) { return add(batch.data(), batch.size()); }
 
+  // From now on, a pixel is settled once it has min_samples. The next review does the rest.
+  void declare_time_up() {
+    Lock lock(mutex_);
+    change(film_try_Film_declare_time_up);
+  }
+
   Review review() {
     Lock lock(mutex_);
     auto found = edit<film_Review>(film_try_Film_review);
@@ -149,12 +155,18 @@ class Film {
   // The caller holds the lock, since a list in the result belongs to the film's heap.
   template <class Result, class Call, class... Arguments>
   Result edit(Call call, Arguments... arguments) {
-    check_not_lost();
     Result result;
-    film_TryStatus status = call(&heap_, &film_, arguments..., &result);
+    change(call, arguments..., &result);
+    return result;
+  }
+
+  // The same, for a call with no result.
+  template <class Call, class... Arguments>
+  void change(Call call, Arguments... arguments) {
+    check_not_lost();
+    film_TryStatus status = call(&heap_, &film_, arguments...);
     is_lost_ = status != film_RETURNED;
     detail::check(status);
-    return result;
   }
 
   mutable std::mutex mutex_;

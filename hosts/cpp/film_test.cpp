@@ -43,6 +43,23 @@ void a_report_gives_each_pixel() {
   EXPECT(pixels[2].held == 1 && pixels[2].noise == INFINITY && pixels[2].is_wanted);
 }
 
+void a_deadline_finishes_a_noisy_tile() {
+  film::Settings settings = film::default_settings(1, 1);
+  settings.quality.min_samples = 2;
+  film::Film film(settings);
+  film.add({{0.5, 0.5, {1, 1, 1}}, {0.5, 0.5, {3, 3, 3}}, {0.5, 0.5, {100, 0, 0}}});
+  EXPECT(film.review().work.size() == 1);
+
+  film.declare_time_up();
+  film::PixelReport pixel = film.report(0).value().pixels[0];
+  EXPECT(pixel.held == 1 && pixel.noise == 0.5 && !pixel.is_wanted && !film.final_tile(0));
+
+  film::Review review = film.review();
+  EXPECT(review.work.empty() && review.finished == std::vector<int64_t>{0});
+  EXPECT(film.final_tile(0).value().pixels[0].red == 2);
+  EXPECT(film.tally().held == 0 && film.tally().rejected.uncorroborated == 1);
+}
+
 bool is_refused(void (*change)(film::Settings &)) {
   film::Settings settings = film::default_settings(8, 8);
   change(settings);
@@ -82,6 +99,7 @@ void running_out_of_memory_loses_just_the_film() {
   EXPECT(throws<std::runtime_error>([&] { film.preview(); }));
   EXPECT(throws<std::runtime_error>([&] { film.review(); }));
   EXPECT(throws<std::runtime_error>([&] { film.report(0); }));
+  EXPECT(throws<std::runtime_error>([&] { film.declare_time_up(); }));
 }
 
 // One sample for each pixel, with more noise toward the right, and a few NaNs and bright ones.
@@ -99,7 +117,8 @@ std::vector<film::Sample> rough_pass(film::Area area, std::mt19937 &random) {
 }
 
 // The threads race for the same tiles, so their samples may arrive after another has closed one.
-void threads_add_and_review_at_once(bool weigh_by_pixel) {
+// A deadline comes in each thread's third pass, before any pixel has its minimum.
+void threads_add_and_review_at_once(bool weigh_by_pixel, bool has_deadline) {
   film::Settings settings = film::default_settings(100, 60);
   settings.tile_size = 16;
   settings.weigh_by_pixel = weigh_by_pixel;
@@ -112,7 +131,9 @@ void threads_add_and_review_at_once(bool weigh_by_pixel) {
 
   auto render = [&](unsigned seed) {
     std::mt19937 random(seed);
+    int pass = 0;
     for (bool has_work = true; has_work;) {
+      if (++pass == 3 && has_deadline) film.declare_time_up();
       film::Review review = film.review();
       has_work = !review.work.empty();
       for (int64_t tile : review.finished) {
@@ -121,6 +142,8 @@ void threads_add_and_review_at_once(bool weigh_by_pixel) {
         film::TileReport report = film.report(tile).value();
         for (const film::PixelReport &pixel : report.pixels) {
           EXPECT(pixel.held == 0 && !pixel.is_wanted);
+          EXPECT(pixel.accepted >= settings.quality.min_samples);
+          EXPECT(!has_deadline || pixel.accepted < 4 * settings.quality.min_samples);
           reported += pixel.accepted;
         }
       }
@@ -159,8 +182,13 @@ void threads_add_and_review_at_once(bool weigh_by_pixel) {
 int main() {
   bad_samples_are_counted_and_left_out();
   a_report_gives_each_pixel();
+  a_deadline_finishes_a_noisy_tile();
   bad_settings_are_refused();
   a_film_that_is_too_large_throws();
   running_out_of_memory_loses_just_the_film();
-  for (bool weigh_by_pixel : {false, true}) threads_add_and_review_at_once(weigh_by_pixel);
+  for (bool weigh_by_pixel : {false, true}) {
+    for (bool has_deadline : {false, true}) {
+      threads_add_and_review_at_once(weigh_by_pixel, has_deadline);
+    }
+  }
 }
