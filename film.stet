@@ -375,6 +375,16 @@ fn Film.release_at(edit self, x: Coordinate, y: Coordinate) {
 // pixel that has the minimum is settled, however noisy it is and whatever it holds. Tiles go on
 // taking samples until the next review, which finishes them in the usual way.
 export fn Film.declare_time_up(edit self) {
+  claim @is_time_up() and @quality.min_samples == (old @quality).min_samples
+
+  // **A deadline changes no color,** and no count or noise.
+  claim identical(self, Film { ..old self, quality: @quality, tiles: @tiles })
+  claim every index, tile in old @tiles { @tiles[index].is_same_but_for_quality(tile) }
+
+  // It changes nothing the second time, and no tile that has left the work list.
+  claim if (old self).is_time_up() { identical(self, old self) }
+  claim every index, tile in old @tiles { tile.is_sampling() or identical(@tiles[index], tile) }
+
   if @quality.max_samples == @quality.min_samples { return }
 
   @quality = @quality.minimum_only()
@@ -382,6 +392,9 @@ export fn Film.declare_time_up(edit self) {
     if tile.is_sampling() { tile.settle_for_minimum() }
   }
 }
+
+// Every method keeps this true. It's also so from the start if the caller set the two to be equal.
+spec fn Film.is_time_up(self) -> Bool { @quality.max_samples == @quality.min_samples }
 
 // Decides which tiles need more samples. The others take no more from now on, and each is finished
 // once no tile that takes samples or holds one can light it. A held sample is rejected once no tile
@@ -397,6 +410,14 @@ export fn Film.review(edit self) -> Review {
   claim every index, tile in old @tiles {
     is_listed(result.work, index)
       or every sample in tile.held.samples { tile.accepted_with(sample) >= @quality.max_samples }
+  }
+
+  // Once time is up, nothing but a pixel below the minimum keeps a render going.
+  claim if @is_time_up() {
+    every index, tile in @tiles {
+      is_listed(result.work, index)
+        == any pixel in tile.pixels { pixel.count < @quality.min_samples }
+    }
   }
 
   claim every item in result.work { item.describes(@tiles) }
@@ -687,6 +708,11 @@ export fn Film.report(self, tile: Int) -> TileReport? {
     given.wants_each_unsettled(@tiles[tile])
       and (@tiles[tile].is_settled() or given.wants_any())
       and (@tiles[tile].is_sampling() or not given.wants_any())
+  }
+
+  // Once time is up, just the pixels below the minimum are wanted.
+  claim if @is_time_up() and result is some(given) {
+    every pixel in given.pixels { pixel.is_wanted == (pixel.accepted < @quality.min_samples) }
   }
 
   if 0 <= tile < @tiles.size { report_on(tile, @tiles, @grid) } else { none }

@@ -79,6 +79,13 @@ pub spec fn Tile.only_changed_by_accepting(self, before: Tile) -> Bool {
     or (identical(@canvas, before.canvas) and identical(@pixels, before.pixels))
 }
 
+pub spec fn Tile.is_same_but_for_quality(self, before: Tile) -> Bool {
+  identical(@stage, before.stage)
+    and identical(@canvas, before.canvas)
+    and identical(@pixels, before.pixels)
+    and identical(@held, before.held)
+}
+
 // How many times the tile has a sample, accepted or held.
 pub spec fn Tile.copies_of(self, sample: Checked) -> Int {
   sample.copies_in(@canvas.samples) + sample.copies_in(@held.samples)
