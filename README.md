@@ -76,6 +76,7 @@ int main() {
 |-|-|
 | `add(batch)` | Takes samples from anywhere in the picture, and returns how many it rejected. |
 | `review()` | Lists the tiles that need work, noisiest first, and those that have just finished. A tile that leaves the work list takes no more samples. |
+| `declare_time_up()` | Settles every pixel that has `min_samples`, so that the next review can end the render. It can't be undone. |
 | `report(index)` | Gives any tile's area and, for each pixel as it stands, its `accepted` and `held` samples, its `noise` and whether it `is_wanted`. It gives nothing if there's no such tile. |
 | `final_tile(index)` | Gives a finished tile's area and pixels. |
 | `preview()` | Gives the whole picture as it stands. |
@@ -88,6 +89,16 @@ A pixel is wanted if its tile hasn't left the work list, it has fewer than `max_
 A sample with a negative channel is invalid, however small that is. So a spectral renderer should push XYZ, or bring its colors into gamut first.
 
 [film.hpp](hosts/cpp/film.hpp) lets threads share a Film, and throws on a bad setting or a lack of memory. If `add` or `review` runs out of memory, the film is lost and later calls throw. The generated film.h under it is plain C.
+
+## Ending a render at its deadline
+When your time runs out, call `declare_time_up()` and review once more. From the call on, `max_samples` is `min_samples`. So a pixel that has its minimum needs no more, however noisy it is and whatever it holds.
+
+- The call itself takes no tile off the work list, finishes none, and changes no count, noise or color. Reports stop wanting those pixels at once, and go on giving their true noise.
+- The next review takes the tiles off the list, rejects the samples that are still held as uncorroborated, and lists the tiles that it finishes. If you've pushed nothing since the call, they have just the pixels that a preview showed before it.
+- A sample pushed between the call and that review is taken as usual, and may be a witness.
+- Making the call again, or after the render has ended, changes nothing.
+
+**A deadline doesn't waive `min_samples`.** A pixel with fewer accepted samples stays wanted, and its tile stays on the work list and holds up its neighbors as usual. So give the whole picture its minimum first, and check that the last review's work list is empty. If it isn't, trace the pixels that are still wanted, or take the unfinished tiles from a preview.
 
 ## Settings
 The defaults suit a scene in which white is about 1.
@@ -111,9 +122,10 @@ A pixel that holds a sample needs more samples, however low its noise, until it 
 
 A sample at a tile's edge stays held after its tile leaves the work list, for as long as a witness could arrive in the next tile. So a firefly there also delays its own final tile, and those within the filter's reach. In return, if no sample is late, the same samples give the same final picture, but for rounding, whenever you review.
 
-A small or rare light, such as a star or a caustic, can still be lost in two ways:
+A small or rare light, such as a star or a caustic, can still be lost in three ways:
 - No sample hits it before its tile leaves the work list, or if you follow the report, while its pixel is wanted. Raise `min_samples`.
 - It has too few witnesses by `max_samples`. Raise that, or raise `threshold` above the light.
+- It has too few witnesses when time is up.
 
 With the defaults, a sample takes about 60 ns on one server core when batches go tile by tile, or 160 ns in a scene that's full of fireflies. A film takes about 105 bytes a pixel, and 120 for each held sample. That's 0.9 GB at 4K, where a preview or a review of every tile takes about 0.5 s. A report takes about 40 ns for each of its tile's pixels.
 
@@ -124,19 +136,20 @@ These hold for all settings and any series of calls. The proofs cover the Stet l
 
 - **Counted once.** Accepted, held and rejected samples always add up to the number pushed. `add` rejects just the samples that are invalid, are outside the picture or fall in a tile that has left the work list, and returns how many those were. Each other sample is in its own tile exactly once, accepted or held, for as long as a witness for it could arrive. Whether a valid sample's rejection is counted as outside, late or uncorroborated is only tested. The reports of all tiles add up to the tally's accepted and held samples.
 - **No contamination.** `add` counts a sample with a NaN, an infinity or a negative channel as invalid, and never accepts it, holds it or takes it as a witness. A tile's light and noise only change when it accepts a sample. Every channel of a preview or a final tile is finite and not negative. That a batch gives exactly the same picture with and without its invalid samples is only tested.
-- **Enough samples.** At least `min_samples` accepted samples fell in each pixel of a final tile.
+- **Enough samples.** At least `min_samples` accepted samples fell in each pixel of a final tile, even after a deadline.
 - **Final is final.** Once `final_tile` gives a tile, it gives the same one after any later call, and so does `report`. That previews show those same pixels is only tested.
 - **Tiles wait for their neighbors.** After a review, a tile is finished exactly when none within the filter's reach, itself included, takes samples or holds one, and that reach covers `filter_radius`. That it's no wider than it needs to be, and that neighbors' light is blended without a seam, is only tested.
 - **No lone fireflies.** Every accepted sample that's brighter than the threshold has its witnesses among the samples that `add` let in. No sample is still held when a call returns if it has them, in whichever tile, or needs none.
-- **Time for witnesses.** No tile leaves the work list while one of its pixels holds a sample and has fewer than `max_samples` accepted.
+- **Time for witnesses.** Until time is up, no tile leaves the work list while one of its pixels holds a sample and has fewer than `max_samples` accepted.
 - **No early rejection.** A sample without its witnesses stays held exactly as long as its pixel, or one of the eight around it, is in a tile on the work list. The accepted samples are always just those that `add` let in and that have their witnesses or need none, whenever the reviews came. That they then give the same colors, but for rounding, is only tested.
 - **Reviews.** `finished` lists just the tiles that this review finished, each once and by rising number, and no other call finishes one. A tile is on the work list exactly when one of its pixels needs more samples. It's there once, with its own area and an up-to-date shortfall, and once it has left, it never returns. If the list is empty, every tile is finished and nothing is held. The measure of noise, the numbers in a shortfall and the list's order are only tested.
 - **Reports.** Every tile has one at any time, and no other number does. It has the tile's area, and for each pixel, how many accepted and held samples fell in it, and the noise that a review would go by, which is infinite below two accepted samples. A pixel is wanted exactly as described above.
 - **Work is wanted.** Every pixel that needs more samples is wanted. Right after a review, a tile has a wanted pixel exactly when it's listed.
+- **Deadlines.** `declare_time_up` changes no count, no noise, no tile's light and no held sample, and neither closes nor finishes a tile. A second call changes nothing. From the call on, a pixel is wanted exactly when it has fewer than `min_samples` accepted, and a review lists just the tiles that have such a pixel. No review changes a tile's light either. That the final tiles then have exactly the preview's pixels is only tested.
 - No index or sum goes out of range, short of 2^56 samples.
 
-No proof says which color a pixel gets. So it's only tested that `weigh_by_pixel` gives the colors that tiles of 1 pixel do, that a pixel's part in them doesn't depend on its number of samples, and that the setting changes nothing else. That, and the rest of what's only tested above, is checked by examples, by generated batches and against a slow model (tests/model.tests). The model renders small pictures to their end, with every filter, both ways of weighing, tiles of up to 32 pixels and radii of up to 16.
+No proof says which color a pixel gets. So it's only tested that `weigh_by_pixel` gives the colors that tiles of 1 pixel do, that a pixel's part in them doesn't depend on its number of samples, and that the setting changes nothing else. That, and the rest of what's only tested above, is checked by examples, by generated batches and against a slow model (tests/model.tests). The model renders small pictures to their end, with every filter, both ways of weighing, tiles of up to 32 pixels and radii of up to 16. Some of its renders with small tiles run out of time.
 
-test/hosts.sh tests the C++ class, with four threads at once, too little memory and a 4K frame, and checks that small batches and large tiles don't slow `add` much, and what `weigh_by_pixel` costs. It checks that stars and a caustic keep their light, whether whole tiles or only wanted pixels are traced, and that reviews leave no dark grid. It also runs the demo and the example above as they're written, with a pixel that only gets NaNs, and with work that creeps from pixel to pixel.
+test/hosts.sh tests the C++ class, with four threads at once, a deadline, too little memory and a 4K frame, and checks that small batches and large tiles don't slow `add` much, and what `weigh_by_pixel` costs. It checks that stars and a caustic keep their light, whether whole tiles or only wanted pixels are traced, and that reviews leave no dark grid. It also runs the demo and the example above as they're written, with a pixel that only gets NaNs, and with work that creeps from pixel to pixel.
 
 Two things are checked at run time, as a film is made: the settings, and that each of the filter's weights is from 0 to 1, which the proof of finite pixels relies on.
