@@ -128,9 +128,11 @@ pub type Film {
   }
   // No sample is held any longer than a witness could arrive.
   claim every tile in @tiles { is_hopeful(tile, @tiles) }
-  // **Enough samples.** The minimum stays what the caller set.
+  // **Enough samples.** The minimum stays what the caller set, as does the measure of noise.
   claim every method {
-    identical(@quality.minimum_only(), (old @quality).minimum_only())
+    @quality.min_samples == (old @quality).min_samples
+      and identical(@quality.noise_target, (old @quality).noise_target)
+      and identical(@quality.dark_level, (old @quality).dark_level)
   }
   // **Time for witnesses.** So does the maximum, until time is up.
   claim every method except [declare_time_up] { identical(@quality, old @quality) }
@@ -375,7 +377,7 @@ fn Film.release_at(edit self, x: Coordinate, y: Coordinate) {
 // pixel that has the minimum is settled, however noisy it is and whatever it holds. Tiles go on
 // taking samples until the next review, which finishes them in the usual way.
 export fn Film.declare_time_up(edit self) {
-  claim @is_time_up() and @quality.min_samples == (old @quality).min_samples
+  claim @is_time_up()
 
   // **A deadline changes no color,** and no count or noise.
   claim identical(self, Film { ..old self, quality: @quality, tiles: @tiles })
