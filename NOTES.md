@@ -20,7 +20,6 @@
 - The minimum is for each pixel, and counts accepted samples. A pixel that only gets invalid ones keeps its tile on the work list, so a renderer needs its own limit. That has to be for each pixel, since a healthy render may take any number of passes. The demo and README.md's example give up on a wanted pixel, and name it, once none of its last 4 times `max_samples` samples was accepted or held.
 - A noisy pixel is settled at `max_samples`.
 - Once time is up, `min_samples` stands in for `max_samples` in the rules below, for good. So a pixel that has the minimum is settled, however noisy it is and whatever it holds, and isn't wanted even beside one that lacks it.
-- Saying that time is up closes and finishes no tile, and changes no count, noise or color. Until the next review, samples are taken as before. Saying it again, or after the render has ended, changes nothing.
 - A negative channel is invalid, however small.
 - With `weigh_by_pixel` off, a renderer should spread its samples evenly within a tile. Uneven ones are taken, but a pixel leans toward a neighbor in its tile that has more.
 - With it on, the colors are those that tiles of 1 pixel give with it off, but for rounding. It changes no count, noise, review or report.
