@@ -132,23 +132,31 @@ With the defaults, a sample takes about 60 ns on one server core when batches go
 With `weigh_by_pixel` on and the default filter, adding takes up to twice as long, and typically 1.4 times. A film takes about 360 bytes a pixel, or 3 GB at 4K, where making it, a preview or a review of every tile takes about 1.5 s. It stays under 400 bytes unless tiles are 1 or 2 pixels wide, when it takes about 750 or 450. A wider filter costs more, since a pixel keeps 32 bytes for each one that its samples can light. That comes to about 870 bytes a pixel at a radius of 2.5, and 35 KB at 16.
 
 ## What's proved
-These hold for all settings and any series of calls. The proofs cover the Stet library, and not the C++ class over it.
+These hold for all settings and any series of calls, unless memory runs out. The proofs cover the Stet library, and not the C++ class over it. They have two main gaps:
 
-- **Counted once.** Accepted, held and rejected samples always add up to the number pushed. `add` rejects just the samples that are invalid, are outside the picture or fall in a tile that has left the work list, and returns how many those were. Each other sample is in its own tile exactly once, accepted or held, for as long as a witness for it could arrive. Whether a valid sample's rejection is counted as outside, late or uncorroborated is only tested. The reports of all tiles add up to the tally's accepted and held samples.
-- **No contamination.** `add` counts a sample with a NaN, an infinity or a negative channel as invalid, and never accepts it, holds it or takes it as a witness. A tile's light and noise only change when it accepts a sample. Every channel of a preview or a final tile is finite and not negative. That a batch gives exactly the same picture with and without its invalid samples is only tested.
+- **No proof says which color a pixel gets.** A black picture would meet them all. So colors are only tested, including that tiles blend without a seam, that previews match final tiles, and that invalid samples, the timing of reviews and a deadline don't change the picture.
+- **No proof says when a pixel is too noisy.** It's proved that a pixel needs more samples below `min_samples`, needs none at `max_samples`, and in between needs more while it holds a sample. Measuring its noise and comparing that with `noise_target` are only tested.
+
+Below, a sample is *let in* if `add` doesn't reject it.
+
+- **Counted once.** Accepted, held and rejected samples always add up to the number pushed, and the reports of all tiles add up to the tally's accepted and held samples. `add` rejects just the samples that are invalid, are outside the picture or fall in a tile that has left the work list, and returns how many those were. Any other goes into its own tile exactly once. Whether a valid sample's rejection is counted as outside, late or uncorroborated is only tested.
+- **No contamination.** `add` counts a sample with a NaN, an infinity or a negative channel as invalid, and never accepts it, holds it or takes it as a witness. A tile's light and noise only change when it accepts a sample. Every channel of a preview or a final tile is finite and not negative.
 - **Enough samples.** At least `min_samples` accepted samples fell in each pixel of a final tile, even after a deadline.
-- **Final is final.** Once `final_tile` gives a tile, it gives the same one after any later call, and so does `report`. That previews show those same pixels is only tested.
-- **Tiles wait for their neighbors.** After a review, a tile is finished exactly when none within the filter's reach, itself included, takes samples or holds one, and that reach covers `filter_radius`. That it's no wider than it needs to be, and that neighbors' light is blended without a seam, is only tested.
-- **No lone fireflies.** Every accepted sample that's brighter than the threshold has its witnesses among the samples that `add` let in. No sample is still held when a call returns if it has them, in whichever tile, or needs none.
+- **Final is final.** Once a tile is finished, `final_tile` and `report` give the same answers for it after any later call.
+- **Tiles wait for their neighbors.** After a review, a tile is finished exactly when no tile within the filter's reach, itself included, takes samples or holds one. That reach covers `filter_radius`. That it's no wider than it needs to be is only tested.
+- **No lone fireflies.** A sample that's brighter than the threshold is only accepted once its witnesses have been let in, in whichever tile. By the time `add` returns, every sample that was let in and has its witnesses, or needs none, has been accepted. So which of them are accepted doesn't depend on when the reviews came.
 - **Time for witnesses.** Until time is up, no tile leaves the work list while one of its pixels holds a sample and has fewer than `max_samples` accepted.
-- **No early rejection.** A sample without its witnesses stays held exactly as long as its pixel, or one of the eight around it, is in a tile on the work list. The accepted samples are always just those that `add` let in and that have their witnesses or need none, whenever the reviews came. That they then give the same colors, but for rounding, is only tested.
-- **Reviews.** `finished` lists just the tiles that this review finished, each once and by rising number, and no other call finishes one. A tile is on the work list exactly when one of its pixels needs more samples. It's there once, with its own area and an up-to-date shortfall, and once it has left, it never returns. If the list is empty, every tile is finished and nothing is held. The measure of noise, the numbers in a shortfall and the list's order are only tested.
-- **Reports.** Every tile has one at any time, and no other number does. It has the tile's area, and for each pixel, how many accepted and held samples fell in it, and the noise that a review would go by, which is infinite below two accepted samples. A pixel is wanted exactly as described above.
+- **No early rejection.** A sample that lacks its witnesses stays held exactly as long as its pixel, or one of the eight around it, is in a tile on the work list.
+- **The work list.** A review lists a tile exactly when one of its pixels needs more samples. It lists it once, with its own area, and a tile that has left the list never returns. If the list is empty, every tile is finished and nothing is held. The list's order and the numbers in each entry's `shortfall` are only tested, though those are proved never to be stale.
+- **Finished tiles.** Only a review finishes tiles. Its `finished` lists just those that it finished, each once and by rising number.
+- **Reports.** `report` answers for every tile at any time, and for no other number. It gives the tile's area and each pixel's true counts of accepted and held samples. Its noise is the one that a review would go by, and is infinite below two accepted samples. A pixel is wanted exactly as "Calls" describes.
 - **Work is wanted.** Every pixel that needs more samples is wanted. Right after a review, a tile has a wanted pixel exactly when it's listed.
-- **Deadlines.** `declare_time_up` changes no count, no noise, no tile's light and no held sample, and neither closes nor finishes a tile. A second call changes nothing. From the call on, a pixel is wanted exactly when it has fewer than `min_samples` accepted, and a review lists just the tiles that have such a pixel. No review changes a tile's light either. That the final tiles then have exactly the preview's pixels is only tested.
-- No index or sum goes out of range, short of 2^56 samples.
+- **Deadlines.** `declare_time_up` changes no count, noise, light or held sample, takes no tile off the work list and finishes none. A second call changes nothing. From the call on, a pixel is wanted exactly when it has fewer than `min_samples` accepted, and a review lists just the tiles that have such a pixel. Held samples don't count, so pushing `min_samples` into every pixel may not be enough to end the render.
+- **No overflow.** No index or sum goes out of range, short of 2^56 samples.
 
-No proof says which color a pixel gets. So it's only tested that `weigh_by_pixel` gives the colors that tiles of 1 pixel do, that a pixel's part in them doesn't depend on its number of samples, and that the setting changes nothing else. That, and the rest of what's only tested above, is checked by examples, by generated batches and against a slow model (tests/model.tests). The model renders small pictures to their end, with every filter, both ways of weighing, tiles of up to 32 pixels and radii of up to 16. Some of its renders with small tiles run out of time.
+It's only tested that `weigh_by_pixel` gives the colors that tiles of 1 pixel do, that it makes a pixel's part in them independent of its number of samples, and that it changes nothing else.
+
+What's only tested is checked by examples, by generated batches and against a slow model (tests/model.tests). The model renders small pictures to their end, with every filter, both ways of weighing, tiles of up to 32 pixels and radii of up to 16. Some of its renders with small tiles run out of time.
 
 test/hosts.sh tests the C++ class, with four threads at once, a deadline, too little memory and a 4K frame, and checks that small batches and large tiles don't slow `add` much, and what `weigh_by_pixel` costs. It checks that stars and a caustic keep their light, whether whole tiles or only wanted pixels are traced, and that reviews leave no dark grid. It also runs the demo and the example above as they're written, with a pixel that only gets NaNs, and with work that creeps from pixel to pixel.
 
