@@ -180,12 +180,13 @@ fn bell(offset: F64, deviation: F64) -> F64 { (-0.5 * (offset / deviation).powi(
 
 fn Model.weight(self, position: F64, pixel: Int) -> F64 {
   radius = @settings.filter_radius
-  offset = F64(pixel) + 0.5 - position
-  if offset.abs() >= radius { return 0.0 }
+  var offset = (F64(pixel) + 0.5 - position).abs()
+  if whole(position) == pixel { offset = min(offset, 0.999999 * radius) }
+  if offset >= radius { return 0.0 }
 
   match @settings.filter {
     :box => 1.0
-    :tent => radius - offset.abs()
+    :tent => radius - offset
     :gaussian => bell(offset, radius / 3.0) - bell(radius, radius / 3.0)
     :blackman_harris => {
       turn = tau * (offset + radius) / (2.0 * radius)
@@ -268,13 +269,18 @@ fn any_settings(edit rng: random.Rng) -> Settings {
   }
 }
 
-// These are at the centers of the 256 steps that the library rounds a position to.
+// A multiple of 1/512, which the library doesn't round. Half are on a coarse grid.
+fn any_fraction(edit rng: random.Rng) -> F64 {
+  parts = pick(edit rng, [4, 512])
+  F64(rng.below(parts)) / F64(parts)
+}
+
 fn any_position(edit rng: random.Rng, side: Int) -> F64 {
   if rng.below(40) == 0 {
     return pick(edit rng, [F64.nan(), F64.infinity(), -0.25, F64(side)])
   }
 
-  (F64(rng.below(side * 256)) + 0.5) / 256.0
+  F64(rng.below(side)) + any_fraction(edit rng)
 }
 
 fn any_channel(edit rng: random.Rng) -> F32 {
@@ -301,8 +307,8 @@ fn any_sample(edit rng: random.Rng, settings: Settings) -> Sample {
 fn closing_batch(edit rng: random.Rng, model: Model, tile: Int) -> List<Sample> {
   count = max(model.settings.quality.max_samples, model.settings.outliers.witnesses + 1)
   model.pixels_of(tile).flat_map(((x, y)) => List.filled_by(count, _ => Sample {
-    x: F64(x) + (F64(rng.below(256)) + 0.5) / 256.0,
-    y: F64(y) + (F64(rng.below(256)) + 0.5) / 256.0,
+    x: F64(x) + any_fraction(edit rng),
+    y: F64(y) + any_fraction(edit rng),
     color: Color { red: 1.0, green: F32(rng.float()), blue: F32(rng.float()) },
   }))
 }

@@ -1,5 +1,7 @@
 // Tests which pixels a sample lights, and how much, for where it is in its own.
 
+import random
+
 import /film { Film, Settings, default_settings }
 import /src/filters { Filter, Radius }
 import /src/grid { Side }
@@ -92,4 +94,77 @@ test "with the smallest radius, a sample in a corner lights its own pixel and no
   settings = filtered(each(Filter.all), 0.5, each(false, true))
   corner = each(0.0, 0.999999)
   expect_levels(render(settings, line(31), [(corner, corner)]), line(31))
+}
+
+// A multiple of 1/256 that's below `limit`. Coarse ones, such as edges and centers, are common.
+fn any_multiple(edit rng: random.Rng, limit: Int) -> F64 {
+  parts = 1 << rng.below(9)
+  F64(rng.below(limit * parts)) / F64(parts)
+}
+
+// A picture of whole tiles. The radius often ends at a pixel's center, or only just past it.
+fn any_settings(edit rng: random.Rng) -> Settings {
+  tile_size = 1 + rng.below(4)
+  radius = 0.5 + any_multiple(edit rng, if rng.below(8) == 0 { 15 } else { 2 })
+  Settings {
+    ..default_settings(tile_size * (1 + rng.below(4)), tile_size * (1 + rng.below(4))),
+    tile_size,
+    filter: each(Filter.all),
+    filter_radius: [radius, radius.nextafter(16.0), radius + rng.float() / 256.0][rng.below(3)],
+    weigh_by_pixel: each(false, true),
+  }
+}
+
+// Pushes one white sample, which has to light its own pixel and those whose centers are nearer than
+// the radius, and no others. It may have been moved by up to `slack`.
+fn check_lone_sample(settings: Settings, x: F64, y: F64, slack: F64) {
+  var film = Film.new(settings)
+  expect film.add([Sample { x, y, color: gray(1.0) }]) == 0
+  for at, color in film.preview() {
+    (left, top) = (F64(at % settings.width), F64(at / settings.width))
+    across = if x.floor() == left { 0.0 } else { (left + 0.5 - x).abs() }
+    down = if y.floor() == top { 0.0 } else { (top + 0.5 - y).abs() }
+    if max(across, down) + slack < settings.filter_radius { expect color == gray(1.0) }
+    if max(across, down) - slack >= settings.filter_radius { expect color == gray(0.0) }
+  }
+}
+
+test "a sample at a multiple of 1/256 lights just its own pixel and those in reach" (seed: u32) {
+  var rng = random.new(seed)
+  settings = any_settings(edit rng)
+  (x, y) = (any_multiple(edit rng, settings.width), any_multiple(edit rng, settings.height))
+  check_lone_sample(settings, x, y, 0.0)
+}
+
+// A position that's anywhere, or as near to a multiple of 1/256 as it can be.
+fn any_position(edit rng: random.Rng, side: Side) -> F64 {
+  multiple = any_multiple(edit rng, side)
+  match rng.below(3) {
+    0 => multiple.nextafter(F64(side))
+    1 => (F64(side) - multiple).nextafter(0.0)
+    else => F64(side) * rng.float()
+  }
+}
+
+test "any other sample lights its own pixel, and those in reach to within 1/256" (seed: u32) {
+  var rng = random.new(seed)
+  settings = any_settings(edit rng)
+  (x, y) = (any_position(edit rng, settings.width), any_position(edit rng, settings.height))
+  check_lone_sample(settings, x, y, 1.0 / 256.0)
+}
+
+test "in a picture of whole tiles, mirroring centered samples mirrors the colors" (seed: u32) {
+  var rng = random.new(seed)
+  settings = any_settings(edit rng)
+  (width, height) = (settings.width, settings.height)
+  levels = List.filled_by(width * height, _ => F32(rng.below(3)))
+  is_left_to_right = rng.below(2) == 0
+  mirror = List.filled_by(width * height, at => {
+    (x, y) = (at % width, at / width)
+    if is_left_to_right { y * width + width - 1 - x } else { (height - 1 - y) * width + x }
+  })
+
+  picture = render(settings, levels, [center])
+  mirrored = render(settings, mirror.map(at => levels[at]), [center])
+  for at, level in picture { expect mirrored[mirror[at]].is_near(level, 1e-6 * level) }
 }
