@@ -15,6 +15,8 @@
 9. **No leaning.** With `weigh_by_pixel` on, a pixel's part in the picture doesn't depend on how many samples it got. Accepting each of its samples twice changes no color, but for rounding.
 10. **Work is wanted.** Right after a review, a tile has a wanted pixel exactly when it is listed, and every unsettled pixel is wanted.
 11. **A deadline changes no color.** With no sample pushed after I say that time is up, each final tile has just the pixels that a preview showed before.
+12. **No light out of reach.** A sample always lights its own pixel. One whose position is a multiple of 1/256 of a pixel is weighed just where it is, and lights no other pixel whose center is the radius or more away along either axis.
+13. **No favored side.** In a picture of whole tiles, mirroring centered samples mirrors the colors, but for rounding of sums.
 
 ## Other rules
 - The minimum is for each pixel, and counts accepted samples. A pixel that only gets invalid ones keeps its tile on the work list, so a renderer needs its own limit. That has to be for each pixel, since a healthy render may take any number of passes. The demo and README.md's example give up on a wanted pixel, and name it, once none of its last 4 times `max_samples` samples was accepted or held.
@@ -32,7 +34,8 @@
 - A held sample is rejected as uncorroborated by the first review whose work list has neither its own tile nor that of any of the eight pixels around it.
 - After a review, a tile is finished exactly when no tile within the filter's reach, itself included, takes samples or holds one. An empty work list means that every tile is finished and nothing is held.
 - The picture includes its top and left edges, and not the other two. A sample outside it is rejected, even if the filter would reach in. One that's both invalid and outside counts as invalid.
-- Positions are rounded to 1/256 of a pixel for weighting.
+- Along each axis, a position that isn't a multiple of 1/256 of a pixel is weighed halfway between the two multiples around it.
+- For its own pixel, a sample counts as at most 0.999999 of the radius away. That only matters on the pixel's top or left edge, with a radius of about 0.5.
 - Along an edge, each tile counts by how much of the pixel's filter lies over it, however many samples it has. A tile with no sample that lights the pixel is left out. With `weigh_by_pixel` on, the same goes for each pixel.
 - A held sample is accepted by the end of the batch that corroborates it, even if its tile has left the work list. Until then it counts toward neither its pixel's minimum nor its noise.
 - A pixel that holds a sample and is below `max_samples` counts among its tile's unsettled pixels, with its accepted count and its usual noise.

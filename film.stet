@@ -21,7 +21,7 @@ pub data Settings {
   // Tiles are square, and are numbered row by row from 0 at the top left.
   tile_size: Side,
   filter: Filter,
-  // A sample lights the pixels whose centers are nearer than this along both axes.
+  // A sample lights its own pixel, and those whose centers are nearer than this along both axes.
   filter_radius: Radius,
   quality: Quality,
   outliers: Outliers,

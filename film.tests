@@ -457,13 +457,13 @@ test "a pixel only leans toward a neighbor with more samples if it isn't weighed
 }
 
 test "a pixel's own samples are averaged with the filter's weights" {
-  (weigh_by_pixel, left, right) = each((true, 2.574, 0.286), (false, 1.507, 0.106))
+  (weigh_by_pixel, left, right) = each((true, 18.0 / 7.0, 2.0 / 7.0), (false, 1.5, 2.0 / 19.0))
   var film =
     Film.new(Settings { ..by_pixel(2, 1), filter: :tent, filter_radius: 1.0, weigh_by_pixel })
   _ = film.add([at(0.25, 0.5, 4.0), at(0.75, 0.5, 2.0)])
   _ = film.add([at(1.25, 0.5, 0.0); 6])
-  expect F64(film.preview()[0].red).is_near(left, 0.0005)
-  expect F64(film.preview()[1].red).is_near(right, 0.0005)
+  expect F64(film.preview()[0].red).is_near(left, 1e-6)
+  expect F64(film.preview()[1].red).is_near(right, 1e-6)
 }
 
 // A sample that's somewhere in a picture of 8 by 8 pixels. Half of the levels are above 8.

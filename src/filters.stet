@@ -3,7 +3,7 @@
 import math { pi }
 
 import ./grid { Coordinate }
-import ./samples { Phase, phases }
+import ./samples { Phase, phases, steps }
 
 // The shape of the weights, along each axis. None has a negative lobe, so a pixel is always an
 // average of its samples.
@@ -49,28 +49,39 @@ pub fn Kernel.new(filter: Filter, radius: Radius) -> Kernel {
   reach = (radius - 0.5).ceil().to_int(0, 16) else panic("a radius is from 0.5 to 16")
   span = 2 * reach + 1
   table = List.filled_by(phases * span, at => {
-    sample = (F64(at / span) + 0.5) / F64(phases)
-    pixel_center = F64(at % span - reach) + 0.5
-    weight = filter.weight((pixel_center - sample).abs() / radius)
+    (sample, pixel) = (F64(at / span) / F64(phases), at % span - reach)
+    distance = (F64(pixel) + 0.5 - sample).abs() / radius
+
+    // A sample always lights its own pixel, even from its edge when that's the whole radius away.
+    weight = filter.weight(if pixel == 0 { min(distance, 0.999999) } else { distance })
     Weight.of(weight) else panic("a filter's weights are from 0 to 1")
   })
 
-  Kernel { reach, table, shares: shares_of_runs(table, reach) }
+  Kernel { reach, table, shares: shares_of_runs(table, radius, reach) }
 }
 
-// Adds up the weights of each run of pixels. There's a row for each first pixel, and a column for
-// each last one.
-fn shares_of_runs(table: [Weight], reach: Reach) -> List<Weight> {
+// Adds up the weights of each run of pixels, at the middle of each step. There's a row for each
+// first pixel, and a column for each last one.
+fn shares_of_runs(table: [Weight], radius: Radius, reach: Reach) -> List<Weight> {
   require table.size == phases * (2 * reach + 1)
 
   span = 2 * reach + 1
   var totals = List.filled(span, 0.0)
-  for at, weight in table { totals[at % span] += weight }
+  for at, weight in table {
+    if at / span % 2 == 1 { totals[at % span] += weight }
+  }
+
+  // The filter may end less than half a step into its outermost pixels. They still need a share,
+  // since a sample on the edge of one is in reach.
+  if totals[0] == 0.0 {
+    totals[0] = table[0] * (radius - (F64(reach) - 0.5)) * F64(steps)
+    totals[span - 1] = totals[0]
+  }
 
   List.filled_by(span * span, at => {
     (first, last) = (at / span, at % span)
     total = if first <= last { totals[first..last + 1].sum() } else { 0.0 }
-    Weight.of(total / F64(table.size)) else panic("a filter's weights are from 0 to 1")
+    Weight.of(total / F64(steps * span)) else panic("a filter's weights are from 0 to 1")
   })
 }
 

@@ -20,7 +20,13 @@ test "weights are symmetric, are from 0 to 1, and never miss a sample's own pixe
   kernel = Kernel.new(each(Filter.all), each(0.5, 0.7, 1.0, 1.5, 2.0, 16.0))
   for phase in 0..phases {
     weights = kernel.weights(phase)
-    expect weights == kernel.weights(phases - 1 - phase).reversed()
+    if phase > 0 {
+      expect weights == kernel.weights(phases - phase).reversed()
+    } else {
+      // A sample on a pixel's edge is halfway between two centers.
+      expect weights[..2 * kernel.reach] == weights[..2 * kernel.reach].reversed()
+    }
+
     expect weights.all(weight => 0.0 <= weight <= 1.0) and weights[kernel.reach] > 0.0
   }
 }
@@ -33,7 +39,7 @@ test "a run's share is the area under the filter there" {
 
 // Where a curve meets zero, rounding could take a weight below it, and Kernel.new would panic.
 test "a radius that only just reaches a pixel's center gives no negative weight" {
-  distance = each(0.5, 1.5, 3.5, 15.5) + each(0.5, 1.5, 77.5, 127.5) / F64(phases)
+  distance = each(0.5, 1.5, 3.5, 15.5) + each(0.0, 0.5, 1.0, 1.5, 77.5, 127.5) / F64(steps)
   kernel = Kernel.new(each(Filter.all), distance.nextafter(17.0))
   expect kernel.table.all(weight => weight >= 0.0)
 }

@@ -36,8 +36,12 @@ pub spec fn Sample.is_inside(self, width: Side, height: Side) -> Bool {
   0.0 <= @x < F64(width) and 0.0 <= @y < F64(height)
 }
 
-// A position within a pixel is rounded to one of this many steps along each axis.
-pub const phases = 256
+// A pixel is divided into this many steps along each axis.
+pub const steps = 256
+
+// A position within a pixel, in half steps. One where a step begins has an even phase, and is
+// exact. Any other is rounded to the middle of its step, and has an odd one.
+pub const phases = 2 * steps
 
 pub type Phase = Int where 0 <= it < phases
 
@@ -91,6 +95,7 @@ inline fn place_of(position: F64) -> Place {
   claim if 0.0 <= position <= F64(max_side) { result.is_in_pixel_of(position) }
 
   pixel = position.to_int() else panic("the position is inside the picture")
-  steps = (position * F64(phases)).to_int() else panic("the position is inside the picture")
-  Place { pixel, phase: steps.floor_mod(phases) }
+  scaled = position * F64(steps)
+  step = scaled.to_int() else panic("the position is inside the picture")
+  Place { pixel, phase: 2 * step.floor_mod(steps) + Int(F64(step) < scaled) }
 }

@@ -4,14 +4,22 @@ fn verdict(x: F64, y: F64, color: Color = white) -> Verdict { Sample { x, y, col
 
 test "a position is split into a pixel and a phase" {
   expect verdict(2.5, 0.0) is :usable(sample)
-    and sample.x == Place { pixel: 2, phase: 128 }
+    and sample.x == Place { pixel: 2, phase: 256 }
     and sample.y == Place { pixel: 0, phase: 0 }
+}
+
+test "a multiple of 1/256 has a phase of its own, between those of the steps beside it" {
+  step = each(1..steps)
+  x = 2.0 + F64(step) / 256.0
+  (position, phase) =
+    each((x.nextafter(0.0), 2 * step - 1), (x, 2 * step), (x.nextafter(4.0), 2 * step + 1))
+  expect verdict(position, 0.0) is :usable(sample) and sample.x == Place { pixel: 2, phase }
 }
 
 test "the picture includes its top and left edges, and not the other two" {
   expect verdict(-0.0, 0.0) is :usable(_)
   expect verdict(F64(4).nextafter(0.0), 1.0) is :usable(sample)
-    and sample.x == Place { pixel: 3, phase: 255 }
+    and sample.x == Place { pixel: 3, phase: 511 }
 
   for (x, y) in [(4.0, 1.0), (1.0, 2.0), (-1e-300, 1.0), (1.0, -0.5), (1e300, 1.0)] {
     expect verdict(x, y) is :outside
