@@ -20,7 +20,7 @@ trap wait EXIT
 (build hosts/cpp/light_test.cpp; $out/light_test) &
 light_test=$!
 
-for test in film_test memory_test; do
+for test in film_test memory_test settings_test; do
   build hosts/cpp/$test.cpp
   $out/$test
 done
