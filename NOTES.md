@@ -17,8 +17,10 @@
 11. **A deadline changes no color.** With no sample pushed after I say that time is up, each final tile has just the pixels that a preview showed before.
 12. **No light out of reach.** A sample always lights its own pixel. One whose position is a multiple of 1/256 of a pixel is weighed just where it is, and lights no other pixel whose center is the radius or more away along either axis.
 13. **No favored side.** In a picture of whole tiles, mirroring centered samples mirrors the colors, but for rounding of sums.
+14. **A refusal says why.** Its message names one bad setting as README.md's table does, says what that may be, and cites no source.
 
 ## Other rules
+- A `max_samples` below `min_samples` is refused by a message that names both, even if it's also below 1.
 - The minimum is for each pixel, and counts accepted samples. A pixel that only gets invalid ones keeps its tile on the work list, so a renderer needs its own limit. That has to be for each pixel, since a healthy render may take any number of passes. The demo and README.md's example give up on a wanted pixel, and name it, once none of its last 4 times `max_samples` samples was accepted or held.
 - A noisy pixel is settled at `max_samples`.
 - Once time is up, `min_samples` stands in for `max_samples` in the rules below, for good. So a pixel that has the minimum is settled, however noisy it is and whatever it holds, and isn't wanted even beside one that lacks it.

@@ -101,12 +101,12 @@ When your time runs out, call `declare_time_up()` and review once more. From the
 **A deadline doesn't waive `min_samples`.** A pixel with fewer accepted samples stays wanted, and its tile stays on the work list and holds up its neighbors as usual. So give the whole picture its minimum first, and check that the last review's work list is empty. If it isn't, trace the pixels that are still wanted, or take the unfinished tiles from a preview.
 
 ## Settings
-The defaults suit a scene in which white is about 1.
+The defaults suit a scene in which white is about 1. If a setting is out of range, making a `Film` throws `std::invalid_argument`, as `default_settings` does for a bad size. The message names one bad setting, as in "outliers.witnesses must be from 1 to 255". Plain C gets those messages from `film_check_settings`.
 
 | Setting | Default | Meaning |
 |-|-|-|
 | `width`, `height` | | From 1 to 2^20 pixels |
-| `tile_size` | 32 | The side of a tile |
+| `tile_size` | 32 | The side of a tile, from 1 to 2^20 pixels |
 | `filter` | `film_Filter_gaussian` | Or `box`, `tent` or `blackman_harris` |
 | `filter_radius` | 1.5 | From 0.5 to 16 pixels |
 | `quality.min_samples` | 16 | Every pixel needs this many accepted samples |
@@ -152,12 +152,13 @@ Below, a sample is *let in* if `add` doesn't reject it.
 - **Reports.** `report` answers for every tile at any time, and for no other number. It gives the tile's area and each pixel's true counts of accepted and held samples. Its noise is the one that a review would go by, and is infinite below two accepted samples. A pixel is wanted exactly as "Calls" describes.
 - **Work is wanted.** Every pixel that needs more samples is wanted. Right after a review, a tile has a wanted pixel exactly when it's listed.
 - **Deadlines.** `declare_time_up` changes no count, noise, light or held sample, takes no tile off the work list and finishes none. A second call changes nothing. From the call on, a pixel is wanted exactly when it has fewer than `min_samples` accepted, and a review lists just the tiles that have such a pixel. Held samples don't count, so pushing `min_samples` into every pixel may not be enough to end the render.
+- **Settings.** `check_settings` refuses exactly the values that the library's `Settings` can't hold, and gives any others back unchanged. The words of its message, and that they name the right setting, are only tested.
 - **No overflow.** No index or sum goes out of range, short of 2^56 samples.
 
 It's only tested that `weigh_by_pixel` gives the colors that tiles of 1 pixel do, that it makes a pixel's part in them independent of its number of samples, and that it changes nothing else.
 
 What's only tested is checked by examples, by generated batches and against a slow model (tests/model.tests). The model renders small pictures to their end, with every filter, both ways of weighing, tiles of up to 32 pixels and radii of up to 16. Some of its renders with small tiles run out of time.
 
-test/hosts.sh tests the C++ class, with four threads at once, a deadline, too little memory and a 4K frame, and checks that small batches and large tiles don't slow `add` much, and what `weigh_by_pixel` costs. It checks that stars and a caustic keep their light, whether whole tiles or only wanted pixels are traced, and that reviews leave no dark grid. It also runs the demo and the example above as they're written, with a pixel that only gets NaNs, and with work that creeps from pixel to pixel.
+test/hosts.sh tests the C++ class, with bad settings, four threads at once, a deadline, too little memory and a 4K frame, and checks that small batches and large tiles don't slow `add` much, and what `weigh_by_pixel` costs. It checks that stars and a caustic keep their light, whether whole tiles or only wanted pixels are traced, and that reviews leave no dark grid. It also runs the demo and the example above as they're written, with a pixel that only gets NaNs, and with work that creeps from pixel to pixel.
 
 Two things are checked at run time, as a film is made: the settings, and that each of the filter's weights is from 0 to 1, which the proof of finite pixels relies on.

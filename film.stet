@@ -6,6 +6,7 @@ must only panic explicitly
 part src/proofs/film
 
 import ./src/canvas { Blend, is_picture_of }
+import ./src/drafts { Draft, Refusal }
 import ./src/filters { Filter, Kernel, Radius }
 import ./src/grid { Area, Coordinate, Grid, Side }
 import ./src/held { is_beside }
@@ -30,7 +31,7 @@ pub data Settings {
   weigh_by_pixel: Bool = false,
 }
 
-// Settings to start from, for a scene in which white is about 1.
+// Settings to start from, for a scene in which white is about 1. Only the size in them varies.
 export fn default_settings(width: Side, height: Side) -> Settings {
   Settings {
     width,
@@ -41,6 +42,16 @@ export fn default_settings(width: Side, height: Side) -> Settings {
     quality: Quality { min_samples: 16, max_samples: 1024, noise_target: 0.05, dark_level: 0.1 },
     outliers: Outliers { threshold: 8.0, ratio: 4.0, witnesses: 3 },
   }
+}
+
+// Gives the settings that a draft stands for, or says which one is bad and what it may be.
+export fn check_settings(draft: Draft) -> Settings fails Refusal {
+  claim if succeeds { draft.spells(result) }
+  claim if fails {
+    every settings: Settings { not draft.spells(settings) }
+  }
+
+  draft.to_settings()
 }
 
 // How many samples were rejected, for each reason.

@@ -3,11 +3,13 @@
 #pragma once
 
 #include <cstdint>
+#include <cstring>
 #include <memory>
 #include <mutex>
 #include <new>
 #include <optional>
 #include <stdexcept>
+#include <string>
 #include <vector>
 
 // Without this, film.h's types are hidden, and GCC warns of every class that has one as a member.
@@ -43,10 +45,9 @@ struct TileReport {
 
 namespace detail {
 
-template <class Error = std::runtime_error>
-void check(film_TryStatus status) {
+inline void check(film_TryStatus status) {
   if (status == film_OUT_OF_MEMORY) throw std::bad_alloc();
-  if (status != film_RETURNED) throw Error(film_stopped());
+  if (status != film_RETURNED) throw std::runtime_error(film_stopped());
 }
 
 // Frees a result of the library's, even if copying it throws.
@@ -58,13 +59,39 @@ auto to_vector(const List &list) {
   return std::vector(list.data, list.data + list.size);
 }
 
+// Throws std::invalid_argument, with a message that names a bad setting and says what it may be.
+inline void check_settings(const Settings &settings) {
+  film_Draft draft{};
+  draft.width = settings.width;
+  draft.height = settings.height;
+  draft.tile_size = settings.tile_size;
+  draft.filter = settings.filter;
+  draft.filter_radius = settings.filter_radius;
+  draft.min_samples = settings.quality.min_samples;
+  draft.max_samples = settings.quality.max_samples;
+  draft.noise_target = settings.quality.noise_target;
+  draft.dark_level = settings.quality.dark_level;
+  draft.threshold = settings.outliers.threshold;
+  draft.ratio = settings.outliers.ratio;
+  draft.witnesses = settings.outliers.witnesses;
+  std::memcpy(&draft.weigh_by_pixel, &settings.weigh_by_pixel, 1);  // It may not be a valid bool.
+
+  film_SettingsOrRefusal answer;
+  check(film_try_check_settings(nullptr, &draft, &answer));
+  if (answer.kind == film_SettingsOrRefusal_ok) return;
+  Owner<film_Refusal> owner(&answer.failed, film_drop_Refusal);
+  throw std::invalid_argument(std::string(owner->message.data, owner->message.size));
+}
+
 }  // namespace detail
 
 // Throws std::invalid_argument if a side is out of range.
 inline Settings default_settings(int64_t width, int64_t height) {
-  Settings settings;
-  detail::check<std::invalid_argument>(
-      film_try_default_settings(nullptr, width, height, &settings));
+  // The library's own call would refuse a bad side without saying which.
+  Settings settings = film_default_settings(1, 1);
+  settings.width = width;
+  settings.height = height;
+  detail::check_settings(settings);
   return settings;
 }
 
@@ -74,8 +101,9 @@ class Film {
  public:
   // Throws std::invalid_argument if a setting is out of range. A memory limit of 0 means none.
   explicit Film(const Settings &settings, size_t memory_limit = 0) {
+    detail::check_settings(settings);
     heap_.limit = memory_limit;
-    detail::check<std::invalid_argument>(film_try_Film_new(&heap_, &settings, &film_));
+    detail::check(film_try_Film_new(&heap_, &settings, &film_));
   }
 
   ~Film() { film_free_heap(&heap_); }

@@ -166,8 +166,8 @@ void just_what_plain_c_refuses_is_refused_with_the_name_of_a_bad_setting() {
 }  // namespace
 
 int main() {
-  just_what_plain_c_refuses_is_refused_with_the_name_of_a_bad_setting();
   a_refusal_names_the_setting_and_what_it_may_be();
   the_defaults_for_a_bad_size_name_the_side();
   settings_at_their_limits_are_taken();
+  just_what_plain_c_refuses_is_refused_with_the_name_of_a_bad_setting();
 }
