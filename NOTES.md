@@ -1,7 +1,7 @@
 # Notes
 
 ## Open questions
-- Should a pixel below `min_samples` count as settled once time is up? The deadline ticket says that every pixel does, but SPEC.md and rule 3 forbid finishing its tile, and the ticket doesn't name them. So it's taken not to. The pixel stays wanted and its tile stays on the work list, holding up its neighbors as usual, until it has the minimum.
+None.
 
 ## Rules that always hold
 1. **Counted once.** Every sample that I push is counted exactly once, as accepted, held or rejected. The reports of all tiles add up to the tally's accepted and held samples.

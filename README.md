@@ -98,7 +98,7 @@ When your time runs out, call `declare_time_up()` and review once more. From the
 - A sample pushed between the call and that review is taken as usual, and may be a witness.
 - Making the call again, or after the render has ended, changes nothing.
 
-**A deadline doesn't waive `min_samples`.** A pixel with fewer accepted samples stays wanted, and its tile stays on the work list and holds up its neighbors as usual. So give the whole picture its minimum first, and check that the last review's work list is empty. If it isn't, trace the pixels that are still wanted, or take the unfinished tiles from a preview.
+**A deadline doesn't waive `min_samples`.** A pixel with fewer accepted samples isn't settled. It stays wanted, and its tile stays on the work list and holds up its neighbors as usual. So give the whole picture its minimum first, going by each pixel's `accepted`, since **held samples don't count.** With the defaults, fifteen samples of 1 and one of 100 leave a pixel one short. Then check that the last review's work list is empty. If it isn't, trace the pixels that are still wanted, or take the unfinished tiles from a preview.
 
 ## Settings
 The defaults suit a scene in which white is about 1. If a setting is out of range, making a `Film` throws `std::invalid_argument`, as `default_settings` does for a bad size. The message names one bad setting, as in "outliers.witnesses must be from 1 to 255". Plain C gets those messages from `film_check_settings`.

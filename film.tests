@@ -769,6 +769,17 @@ test "once time is up, just the pixels below the minimum are wanted, and keep th
   expect film.final_pixels(1) == [gray(4.0), gray(2.0)]
 }
 
+test "a held sample doesn't make up the minimum at a deadline" {
+  var film = Film.new(default_settings(1, 1))
+  film.push(0, 0, [1.0; 15])
+  film.push(0, 0, [100.0])
+  film.declare_time_up()
+  expect film.progress() == ([0], []) and film.wanted() == [0] and film.tally().held == 1
+
+  film.push(0, 0, [1.0])
+  expect film.progress() == ([], [0]) and film.final_pixels(0) == [gray(1.0)]
+}
+
 test "after a deadline, a sample still waits for witnesses in a tile that's below the minimum" {
   var film = Film.new(small(4, 1, 8))
   film.fill([0])
