@@ -125,7 +125,13 @@ A sample at a tile's edge stays held after its tile leaves the work list, for as
 A small or rare light, such as a star or a caustic, can still be lost in three ways:
 - No sample hits it before its tile leaves the work list, or if you follow the report, while its pixel is wanted. Raise `min_samples`.
 - It has too few witnesses by `max_samples`. Raise that, or raise `threshold` above the light.
-- It has too few witnesses when time is up.
+- It has too few witnesses when time is up. Raise `threshold` above the light.
+
+**A whole area can go dark too,** if it's lit by rare paths. These figures are for 128 by 128 pixels, with `weigh_by_pixel` on and 16 samples a pass.
+- Where 1 path in 3,000 gives 300 and the rest 0, tracing whole tiles kept about 60% of the light, and following the report about 10%. Raise `max_samples`: following the report with 4,096 kept 98%. A `threshold` above the light hardly helps, and kept 15%.
+- Where 1 path in 100 gives 50, a deadline after one pass kept 22%. Raise `threshold` above the light, which kept 98%.
+
+**The tally doesn't measure lost light.** It counts samples, and knows nothing of the paths that were never traced. In the first case, the darker picture had a tenth as many uncorroborated samples.
 
 With the defaults, a sample takes about 60 ns on one server core when batches go tile by tile, or 160 ns in a scene that's full of fireflies. A film takes about 105 bytes a pixel, and 120 for each held sample. That's 0.9 GB at 4K, where a preview or a review of every tile takes about 0.5 s. A report takes about 40 ns for each of its tile's pixels.
 
