@@ -84,6 +84,10 @@ int main() {
 
 Colors are linear, positions are in pixels from the top left, and pixels come row by row. Tiles may get very different numbers of samples. Within a tile, a pixel leans toward a neighbor that has more samples than it does, unless `weigh_by_pixel` is on. So **turn `weigh_by_pixel` on before you follow the report,** and without it, spread a tile's samples evenly.
 
+**Spread your samples over the whole of each pixel.** If they're all at centers, the default filter leaves a faint seam: a white pixel gives its neighbor 0.10 inside a tile, and 0.15 across a tile's edge. For centers alone, any filter is safe with a `filter_radius` of 1 or less, where each sample lights only its own pixel, and so is a box of 1.5, 2.5 and so on. With `weigh_by_pixel` on no radius leaves a seam, but that neighbor gets 0.15 everywhere.
+
+A sample lights its own pixel, and any other whose center is nearer than `filter_radius` along both axes. A position that's a multiple of 1/256 of a pixel is weighed just where it is, and others are rounded by less than 1/256.
+
 A pixel is wanted if its tile hasn't left the work list, it has fewer than `max_samples` accepted, and it or one of the eight around it needs more samples, in whichever tile. The neighbors bring witnesses, and find the rest of a rare light. This is only advice: a sample for an unwanted pixel is taken like any other, and may make it wanted again. Work can spread from pixel to pixel, so a healthy render may take any number of passes. Limit the tries for each pixel instead, as the example does.
 
 A sample with a negative channel is invalid, however small that is. So a spectral renderer should push XYZ, or bring its colors into gamut first.
@@ -140,7 +144,7 @@ With `weigh_by_pixel` on and the default filter, adding takes up to twice as lon
 ## What's proved
 These hold for all settings and any series of calls, unless memory runs out. The proofs cover the Stet library, and not the C++ class over it. They have two main gaps:
 
-- **No proof says which color a pixel gets.** A black picture would meet them all. So colors are only tested, including that tiles blend without a seam, that previews match final tiles, and that invalid samples, the timing of reviews and a deadline don't change the picture.
+- **No proof says which color a pixel gets.** A black picture would meet them all. So colors are only tested, including which pixels a sample lights, that mirrored samples give a mirrored picture, that tiles blend without a seam, that previews match final tiles, and that invalid samples, the timing of reviews and a deadline don't change the picture.
 - **No proof says when a pixel is too noisy.** It's proved that a pixel needs more samples below `min_samples`, needs none at `max_samples`, and in between needs more while it holds a sample. Measuring its noise and comparing that with `noise_target` are only tested.
 
 Below, a sample is *let in* if `add` doesn't reject it.

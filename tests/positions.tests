@@ -76,6 +76,15 @@ test "a tent of radius 2 spreads a centered sample equally to both sides" {
   expect picture[14].is_near(picture[16], 1e-6)
 }
 
+test "centered samples leave no seam with a box that ends between pixels, or weighed by pixel" {
+  settings =
+    each(filtered(:box, 1.5, false), filtered(:box, 2.5, false), filtered(:gaussian, 1.5, true))
+  expect_levels(
+    render(settings, line(31), [center])[24..40],
+    render(settings, line(15), [center])[8..24],
+  )
+}
+
 test "samples on a grid don't light a pixel whose center is just the radius away" {
   levels = line(each(15, 31, 32))
   picture = render(filtered(:box, 0.75, each(false, true)), levels, [(0.25, 0.5), (0.75, 0.5)])
