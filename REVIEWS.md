@@ -56,3 +56,6 @@ README.md or NOTES.md gives the rule behind each of these, so neither counts as 
 
 1. **Following the report loses far more of a rare light than tracing whole tiles does, even with no deadline.** Take 128 by 128 with `weigh_by_pixel` on, where 1 path in 3,000 gives 300 and the rest 0, and trace 16 samples a pass. Tracing whole tiles kept about 59% of the light, and tracing the wanted pixels kept 9%. The darker picture also looks healthier in the tally, with about 220 uncorroborated samples against 2,300. At 1 path in 1,000, both kept nearly all. README.md says this can happen to a small or rare light, but not that a whole area can go dark. Should it?
 2. **Samples at pixel centers also leave a faint seam with the default settings.** Use the bug's input with the default filter and radius. A white pixel gives its neighbor 0.10 inside a tile, and 0.15 across a tile's edge, however many samples there are. With `weigh_by_pixel` on there's no seam, but it's 0.15 everywhere, so that setting blurs even an evenly sampled picture. This follows from NOTES.md's rule on edges. Should README.md tell a renderer to jitter its samples over the whole pixel?
+
+## Since those reviews
+The bug is fixed, and the owner has answered every question above. `weigh_by_pixel` stays off by default, a negative channel stays invalid, and a held sample doesn't count toward the minimum. README.md gives the other limits.
