@@ -325,6 +325,20 @@ test "a true firefly keeps its pixel on the list until the maximum count" {
     == Tally { received: 9, accepted: 8, held: 0, rejected: Rejections { uncorroborated: 1 } }
 }
 
+test "a pixel's first sample only meets an infinite noise target" {
+  (noise_target, is_met) = each((1e300, false), (F64.infinity(), true))
+  settings = small(1, 1, 8)
+  quality = Quality { ..settings.quality, min_samples: 1, noise_target }
+  var film = Film.new(Settings { ..settings, quality })
+  film.push(0, 0, [1.0])
+  if is_met {
+    expect film.progress() == ([], [0]) and film.final_pixels(0) == [gray(1.0)]
+  } else {
+    expect film.shortfalls()
+      == [Shortfall { unsettled_pixels: 1, fewest_samples: 1, worst_noise: F64.infinity() }]
+  }
+}
+
 test "holding a sample unsettles a pixel that the last review found settled" {
   var film = Film.new(small(2, 1, 8))
   film.push(0, 0, [1.0, 1.0])
@@ -373,6 +387,36 @@ test "a sample at an edge is rejected once the next tile closes without a witnes
   expect film.tally()
     == Tally { received: 9, accepted: 8, held: 0, rejected: Rejections { uncorroborated: 1 } }
   expect film.final_pixels(each(0, 1)) == [gray(1.0), gray(1.0)]
+}
+
+test "a rejected firefly is still a witness" {
+  var film = Film.new(small(4, 1, 2))
+  for x in 0..2 { film.push(x, 0, [1.0, 1.0, 100.0]) }
+  expect film.progress() == ([1], [])
+  expect film.tally()
+    == Tally { received: 6, accepted: 4, held: 1, rejected: Rejections { uncorroborated: 1 } }
+
+  film.push(2, 0, [100.0, 100.0])
+  expect film.tally()
+    == Tally { received: 8, accepted: 5, held: 2, rejected: Rejections { uncorroborated: 1 } }
+  expect film.preview() == [gray(1.0), gray(34.0), gray(0.0), gray(0.0)]
+}
+
+test "a late sample is no witness" {
+  var film = highlight_at_edge()
+  expect film.add([at(1.5, 0.5, 100.0)]) == 1
+  film.push(2, 0, [100.0, 100.0])
+  expect film.tally()
+    == Tally { received: 8, accepted: 4, held: 3, rejected: Rejections { late: 1 } }
+  expect film.preview() == [gray(1.0), gray(1.0), gray(0.0), gray(0.0)]
+}
+
+test "with a threshold of 0, the faintest light is held and black isn't" {
+  settings = small(1, 1, 2)
+  outliers = Outliers { ..settings.outliers, threshold: 0.0 }
+  var film = Film.new(Settings { ..settings, outliers })
+  film.push(0, 0, [0.0, 1e-30])
+  expect film.tally().accepted == 1 and film.tally().held == 1 and film.preview() == [gray(0.0)]
 }
 
 test "a sample that touches no other tile is rejected as its own closes" {

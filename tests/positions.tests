@@ -105,6 +105,36 @@ test "with the smallest radius, a sample in a corner lights its own pixel and no
   expect_levels(render(settings, line(31), [(corner, corner)]), line(31))
 }
 
+// The preview of a picture that's one row, once it has a sample at each x with that level.
+fn preview_of_row(settings: Settings, samples: [(F64, F32)]) -> List<F32> {
+  var film = Film.new(settings)
+  expect film.add(samples.map(((x, level)) => Sample { x, y: 0.5, color: gray(level) })) == 0
+  film.preview().map(color => color.red)
+}
+
+test "a sample on an edge lights the pixel before it once the radius is just over 0.5" {
+  (radius, before) = each((0.5, F32(0)), (0.501, F32(1)))
+  settings = Settings { ..filtered(:box, radius, false), width: 2, tile_size: each(1, 2) }
+  expect preview_of_row(settings, [(1.0, 1.0)]) == [before, 1.0]
+}
+
+test "positions between two multiples of 1/256 are all weighed halfway between them" {
+  (x, level) = each((0.75, F32(0.428571)), (0.7505, F32(0.427933)), (0.7535, F32(0.427933)))
+  settings = Settings { ..filtered(:tent, 1.0, false), width: 1, tile_size: 2 }
+  expect preview_of_row(settings, [(0.5, 0.0), (x, 1.0)])[0].is_near(level, 1e-6)
+}
+
+test "the widest picture has its last pixel, and not its right edge" {
+  var film = Film.new(default_settings(1_048_576, 1))
+  expect film.add([1_048_575.5, 1_048_576.0].map(x => Sample { x, y: 0.5, color: gray(1.0) })) == 1
+  expect film.tally().rejected.outside == 1
+  expect film.preview() == List.filled_by(1_048_576, x => gray(F32(Int(x >= 1_048_574))))
+
+  last = film.report(32_767) else panic("the tile exists")
+  expect last.area.left == 1_048_544 and last.area.right == 1_048_576
+  expect last.pixels[31].accepted == 1 and film.report(32_768) is none
+}
+
 // A multiple of 1/256 that's below `limit`. Coarse ones, such as edges and centers, are common.
 fn any_multiple(edit rng: random.Rng, limit: Int) -> F64 {
   parts = 1 << rng.below(9)

@@ -42,6 +42,8 @@ void a_refusal_names_the_setting_and_what_it_may_be() {
          "quality.min_samples must be at least 1");
   EXPECT(refusal_after([](auto &s) { s.quality.max_samples = 8; }) ==
          "quality.max_samples must be at least quality.min_samples");
+  EXPECT(refusal_after([](auto &s) { s.quality.max_samples = 0; }) ==
+         "quality.max_samples must be at least quality.min_samples");
   EXPECT(refusal_after([](auto &s) { s.quality.noise_target = -1; }) ==
          "quality.noise_target must be 0 or more");
   EXPECT(refusal_after([](auto &s) { s.quality.dark_level = 0; }) ==
