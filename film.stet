@@ -3,7 +3,7 @@
 // A panic would cost the caller its whole render, so each index and sum has to be proved.
 must only panic explicitly
 
-part src/proofs/film
+part src/film/adding, src/film/developing, src/film/reviewing, src/proofs/film
 
 import ./src/canvas { Blend, is_picture_of }
 import ./src/drafts { Draft, Refusal }
@@ -293,13 +293,6 @@ export fn Film.add(edit self, batch: [Sample]) -> Int {
   @rejected.total() - rejected_before
 }
 
-// A patch for each pixel outgrows the cache, and scattered samples would wait for theirs in turn.
-inline fn Film.prefetch(self, sample: Sample) {
-  :usable(good) = sample.check(@grid.width, @grid.height) else return
-  (x, y) = (good.x.pixel, good.y.pixel)
-  @tiles[@grid.tile_at(x, y)].canvas.prefetch(x, y)
-}
-
 // The samples that are valid, are inside the picture and fall in a tile that's still sampling.
 spec fn Film.admitted(self, batch: [Sample]) -> [Checked] {
   last = batch.last() else return []
@@ -309,79 +302,6 @@ spec fn Film.admitted(self, batch: [Sample]) -> [Checked] {
 spec fn Film.admitted_of(self, sample: Sample) -> [Checked] {
   :usable(good) = sample.check(@grid.width, @grid.height) else return []
   if @tiles[@grid.tile_at(good.x.pixel, good.y.pixel)].is_sampling() { [good] } else { [] }
-}
-
-inline fn Film.receive(edit self, sample: Sample) {
-  // **No contamination.** An invalid sample changes nothing but the counts.
-  claim if not sample.is_valid() {
-    identical(@tiles, old @tiles) and identical(@evidence, old @evidence)
-  }
-
-  // A good sample is only turned away if its tile has left the work list.
-  claim (@rejected == old @rejected)
-    == (sample.check(@grid.width, @grid.height) is :usable(good)
-      and @tiles[@grid.tile_at(good.x.pixel, good.y.pixel)].is_sampling())
-
-  claim @received == old @received + 1
-  claim @rejected.invalid == old @rejected.invalid + Int(not sample.is_valid())
-  claim identical(@evidence.seen, (old @evidence).seen + (old self).admitted_of(sample))
-  claim @rejected.total() == (old @rejected).total() + 1 - (old self).admitted_of(sample).size
-
-  @received += 1
-  match sample.check(@grid.width, @grid.height) {
-    :invalid => @rejected.invalid += 1
-    :outside => @rejected.outside += 1
-    :usable(checked) => {
-      index = @grid.tile_at(checked.x.pixel, checked.y.pixel)
-      if @tiles[index].is_sampling() {
-        is_news = @evidence.record(checked)
-        @tiles[index].offer(checked, @evidence, @kernel)
-        proof taking_loses_nothing(old self, @tiles, @evidence, checked, index)
-        if is_news { @release_around(checked) }
-      } else {
-        @rejected.late += 1
-      }
-    }
-  }
-}
-
-// A sample can corroborate one in the next pixel, which may be in another tile.
-fn Film.release_around(edit self, witness: Checked) {
-  claim if (old self).is_released_except_around(witness) { @holds_only_doubted() }
-  claim if (old self).keeps_all_believed() { @keeps_all_believed() }
-
-  for y in max(witness.y.pixel - 1, 0)..min(witness.y.pixel + 2, @grid.height) {
-    for x in max(witness.x.pixel - 1, 0)..min(witness.x.pixel + 2, @grid.width) {
-      invariant every v in 0..@grid.height {
-        every u in 0..@grid.width {
-          is_done = is_around(witness, u, v) and (v < y or (v == y and u < x))
-          if is_done or (old self).is_released_at(u, v) { @is_released_at(u, v) }
-        }
-      }
-
-      invariant every index, tile in old @tiles { @tiles[index].only_changed_by_accepting(tile) }
-      invariant if (old self).holds_only_doubted() { @holds_only_doubted() }
-      invariant if (old self).keeps_all_believed() { @keeps_all_believed() }
-
-      @release_at(x, y)
-    }
-  }
-
-  proof released_everywhere(self)
-}
-
-fn Film.release_at(edit self, x: Coordinate, y: Coordinate) {
-  require x < @grid.width, y < @grid.height
-
-  claim if (old self).keeps_all_believed() { @keeps_all_believed() }
-  claim @is_released_at(x, y)
-  claim every v in 0..@grid.height {
-    every u in 0..@grid.width {
-      if (old self).is_released_at(u, v) { @is_released_at(u, v) }
-    }
-  }
-
-  @tiles[@grid.tile_at(x, y)].release(x, y, @evidence, @kernel)
 }
 
 // Says that time is up, which can't be undone. From now on `max_samples` is `min_samples`, so a
@@ -494,99 +414,6 @@ spec fn is_rising(list: [Size]) -> Bool {
   }
 }
 
-fn Film.find_work(edit self) -> List<Work> {
-  claim every item in result { item.describes(@tiles) }
-  claim lists_no_tile_twice(result)
-  claim every index, tile in @tiles { tile.is_finished() == (old @tiles)[index].is_finished() }
-  claim every index, tile in @tiles {
-    is_listed(result, index) == tile.is_sampling() and tile.is_sampling() != tile.is_settled()
-  }
-
-  claim every index, tile in old @tiles { @tiles[index].is_sampling() or tile.is_settled() }
-
-  var work = List<Work>()
-  for index in 0..@tiles.size {
-    invariant every item in work {
-      item.tile < index and item.describes(@tiles) and @tiles[item.tile].is_sampling()
-    }
-
-    invariant lists_no_tile_twice(work)
-    invariant every at in 0..index { is_listed(work, at) == @tiles[at].is_sampling() }
-    invariant every at in 0..index { @tiles[at].is_sampling() != @tiles[at].is_settled() }
-    invariant every at, tile in old @tiles {
-      if at >= index and tile.is_sampling() { identical(@tiles[at], tile) }
-    }
-
-    if @tiles[index].is_sampling() and @review_tile(index) is some(shortfall) {
-      work.push(Work { tile: index, area: @tiles[index].area(), shortfall })
-    }
-  }
-
-  work.sort_by(item => -item.shortfall.worst_noise)
-  work
-}
-
-// Returns what a tile still lacks. If that's nothing, it closes the tile, and rejects the samples
-// in and around it that no witness can reach any more.
-fn Film.review_tile(edit self, index: Size) -> Shortfall? {
-  require index < @tiles.size, @tiles[index].is_sampling()
-
-  claim identical(@evidence, old @evidence)
-  claim (result is not none) == @tiles[index].is_sampling()
-  claim if result is not none {
-    identical(result, @tiles[index].shortfall()) and not @tiles[index].is_settled()
-  }
-
-  claim if result is none { (old @tiles)[index].is_settled() }
-  claim every at, tile in old @tiles {
-    identical(@tiles[at].canvas, tile.canvas) and @tiles[at].is_finished() == tile.is_finished()
-  }
-
-  claim every at, tile in old @tiles {
-    at == index
-      or if tile.is_sampling() { identical(@tiles[at], tile) } else { not @tiles[at].is_sampling() }
-  }
-
-  if @tiles[index].review() is some(shortfall) { return shortfall }
-
-  spec closed = @tiles
-  @rejected.uncorroborated += reject_around(edit @tiles, @grid, @tiles[index].area())
-  proof closing_loses_only_the_hopeless(old self, closed, @tiles, index)
-  none
-}
-
-// Rejects the samples that the closed tiles around an area hold, if no witness can reach them.
-// Returns how many those were.
-fn reject_around(edit tiles: [Tile], grid: Grid, area: Area) -> Int {
-  proved require are_laid_out(tiles, grid), tiles.sum(tile => tile.kept()) <= 1 << 56
-
-  claim result >= 0
-    and tiles.sum(tile => tile.kept()) + result == (old tiles).sum(tile => tile.kept())
-  claim every at, tile in tiles { has_only_lost_hopeless(tile, (old tiles)[at], old tiles) }
-  claim every tile in tiles {
-    if area.is_near(tile.area(), 1) { is_hopeful(tile, old tiles) }
-  }
-
-  var rejected = 0
-  around = grid.tiles_near(area, 1)
-  for step, near in around {
-    invariant rejected >= 0
-      and tiles.sum(tile => tile.kept()) + rejected == (old tiles).sum(tile => tile.kept())
-    invariant every at, tile in tiles { has_only_lost_hopeless(tile, (old tiles)[at], old tiles) }
-    invariant every done in around[..step] { is_hopeful(tiles[done], old tiles) }
-
-    if tiles[near].is_sampling() or tiles[near].held.size == 0 { continue }
-    prove every sample: Checked {
-      can_get_witness(tiles, sample) == can_get_witness(old tiles, sample)
-    }
-
-    open = open_areas_around(tiles[near].area(), grid, tiles)
-    rejected += tiles[near].reject_hopeless(open)
-  }
-
-  rejected
-}
-
 // The tile is as it was, but for held samples that no witness can reach.
 spec fn has_only_lost_hopeless(tile: Tile, before: Tile, tiles: [Tile]) -> Bool {
   identical(tile.canvas, before.canvas)
@@ -602,79 +429,6 @@ spec fn has_only_lost_hopeless(tile: Tile, before: Tile, tiles: [Tile]) -> Bool 
           and sample.copies_in(before.held.samples) > 0
           and not can_get_witness(tiles, sample))
     }
-}
-
-// The areas of the tiles that touch an area and still take samples.
-fn open_areas_around(area: Area, grid: Grid, tiles: [Tile]) -> List<Area> {
-  proved require are_laid_out(tiles, grid)
-
-  claim every sample: Checked {
-    if area.has(sample.x.pixel, sample.y.pixel) {
-      is_beside(result, sample) == can_get_witness(tiles, sample)
-    }
-  }
-
-  grid.tiles_near(area, 1).filter(near => tiles[near].is_sampling()).map(near => tiles[near].area())
-}
-
-fn Film.finish_tiles(edit self) -> List<Size> {
-  claim lists_newly_finished(result, old @tiles, @tiles)
-  claim every tile in @tiles { tile.is_finished() or @can_still_light(tile.area()) }
-  claim every index, tile in old @tiles {
-    @tiles[index].is_sampling() == tile.is_sampling()
-      and identical(@tiles[index].pixels, tile.pixels)
-      and if tile.is_sampling() { identical(@tiles[index], tile) }
-  }
-
-  claim if every tile in old @tiles { not tile.can_gain_light() } {
-    every tile in @tiles { tile.is_finished() }
-  }
-
-  var finished = List<Size>()
-  for index in 0..@tiles.size {
-    invariant is_rising(finished) and every done in finished { done < index }
-    invariant every at in index..@tiles.size { identical(@tiles[at], (old @tiles)[at]) }
-
-    // The list has just the tiles that this loop has finished.
-    invariant every at, tile in @tiles {
-      finished.has(at) == (tile.is_finished() and not (old @tiles)[at].is_finished())
-    }
-
-    // One pass is enough, since finishing a tile doesn't free another.
-    invariant every at in 0..index {
-      @tiles[at].is_finished() or @can_still_light(@tiles[at].area())
-    }
-
-    if @finish_if_ready(index) { finished.push(index) }
-  }
-
-  finished
-}
-
-// Returns true if this finished the tile.
-fn Film.finish_if_ready(edit self, index: Size) -> Bool {
-  require index < @tiles.size
-
-  spec before = (old @tiles)[index]
-  claim result == (not before.is_finished() and not (old self).can_still_light(before.area()))
-  claim if result {
-    @tiles[index].is_finished() and before.stage is :waiting
-  } else {
-    identical(self, old self)
-  }
-
-  claim every at, tile in old @tiles { at == index or identical(@tiles[at], tile) }
-  claim every area: Area { @can_still_light(area) == (old self).can_still_light(area) }
-
-  if @tiles[index].stage is not :waiting { return false }
-  area = @tiles[index].area()
-  if @grid.tiles_near(area, @kernel.reach).any(near => @tiles[near].can_gain_light()) {
-    return false
-  }
-
-  colors = @develop(area)
-  @tiles[index].finish(colors)
-  true
 }
 
 // Returns none if the tile isn't finished, or if there's no such tile.
@@ -767,22 +521,4 @@ export fn Film.preview(self) -> List<Color> {
   }
 
   picture
-}
-
-// Works out an area's pixels from all the tiles whose samples can reach it.
-fn Film.develop(self, area: Area) -> List<Color> {
-  claim is_picture_of(result, area)
-
-  var blend = Blend.new(area)
-  for index in @grid.tiles_near(area, @kernel.reach) { blend.add(@tiles[index].canvas, @kernel) }
-  blend.colors()
-}
-
-fn paste(edit picture: [Color], whole: Area, pixels: [Color], part: Area) {
-  require picture.size == whole.pixel_count(), pixels.size == part.pixel_count()
-  require whole.has(part.left, part.top), whole.has(part.right - 1, part.bottom - 1)
-
-  for y in part.top..part.bottom {
-    for x in part.left..part.right { picture[whole.index_of(x, y)] = pixels[part.index_of(x, y)] }
-  }
 }
