@@ -1,9 +1,13 @@
 // Gathers a renderer's light samples into finished tiles.
+//
+// This file has the calls, and the claims that say what they promise. src/film/terms.stet defines
+// the terms in those claims, and the rest of src/film/ does the work. Whatever only a proof needs
+// is in src/proofs/film.stet.
 
 // A panic would cost the caller its whole render, so each index and sum has to be proved.
 must only panic explicitly
 
-part src/film/adding, src/film/developing, src/film/reviewing, src/proofs/film
+part src/film/adding, src/film/developing, src/film/reviewing, src/film/terms, src/proofs/film
 
 import ./src/canvas { Blend, is_picture_of }
 import ./src/drafts { Draft, Refusal }
@@ -84,7 +88,7 @@ pub data Review {
 // The pixels are row by row.
 pub data FinalTile { area: Area, pixels: List<Color> }
 
-// One picture that's being rendered.
+// One picture that's being rendered. The claims below it hold whichever calls are made.
 pub type Film {
   grid: Grid,
   kernel: Kernel,
@@ -161,86 +165,7 @@ pub type Film {
     every index, tile in old @tiles { identical(@tiles[index].stage, tile.stage) }
   }
 
-// A tile that had stopped sampling hasn't started again, and has gained no light unless it held a
-// sample. A finished one hasn't changed at all.
-spec fn keeps_progress(before: [Tile], after: [Tile]) -> Bool {
-  after.size == before.size and every index, tile in before {
-    (tile.is_sampling() or not after[index].is_sampling())
-      and (tile.can_gain_light()
-        or (not after[index].can_gain_light() and identical(after[index].canvas, tile.canvas)))
-      and (not tile.is_finished() or identical(after[index], tile))
-  }
-}
-
-spec fn Film.holds_only_doubted(self) -> Bool {
-  every tile in @tiles { tile.holds_only_doubted(@evidence) }
-}
-
-// The sample's pixel, or one of the eight around it, is in a tile that still takes samples.
-spec fn can_get_witness(tiles: [Tile], sample: Checked) -> Bool {
-  opaque
-
-  any tile in tiles {
-    tile.is_sampling() and tile.area().has_any_around(sample.x.pixel, sample.y.pixel)
-  }
-}
-
-spec fn is_hopeful(tile: Tile, tiles: [Tile]) -> Bool {
-  every sample in tile.held.samples { can_get_witness(tiles, sample) }
-}
-
-// Its tile has the sample, accepted or held, as many times as `add` let it in.
-spec fn Film.keeps(self, sample: Checked) -> Bool {
-  every tile in @tiles {
-    if tile.area().has(sample.x.pixel, sample.y.pixel) {
-      tile.copies_of(sample) == sample.copies_in(@evidence.seen)
-    }
-  }
-}
-
-spec fn Film.keeps_all_believed(self) -> Bool {
-  every sample: Checked {
-    if @evidence.believes(sample) { @keeps(sample) }
-  }
-}
-
-// No corroborated sample is still held in this pixel.
-spec fn Film.is_released_at(self, x: Int, y: Int) -> Bool {
-  opaque
-
-  every tile in @tiles { tile.is_released_at(x, y, @evidence) }
-}
-
-spec fn Film.is_released_except_around(self, witness: Checked) -> Bool {
-  every y in 0..@grid.height {
-    every x in 0..@grid.width { is_around(witness, x, y) or @is_released_at(x, y) }
-  }
-}
-
-proof fn released_everywhere(film: Film) {
-  claim every tile in film.tiles {
-    every sample in tile.held.samples {
-      sample.x.pixel < film.grid.width
-        and sample.y.pixel < film.grid.height
-        and if film.is_released_at(sample.x.pixel, sample.y.pixel) {
-          not film.evidence.believes(sample)
-        }
-    }
-  }
-}
-
-// **No early rejection.** Which samples are in the picture depends only on which `add` let in, and
-// not on when the reviews came. A new film meets this `require`, and every method keeps it true.
-pub proof fn shows_just_the_believed(film: Film, sample: Checked) {
-  require film.holds_only_doubted(), film.keeps_all_believed()
-
-  claim every tile in film.tiles {
-    is_shown = tile.area().has(sample.x.pixel, sample.y.pixel) and film.evidence.believes(sample)
-    sample.copies_in(tile.canvas.samples)
-      == if is_shown { sample.copies_in(film.evidence.seen) } else { 0 }
-  }
-}
-
+// Makes a film that has no samples yet, with every tile on the work list.
 export fn Film.new(settings: Settings) -> Film {
   claim result.received == 0 and identical(result.quality, settings.quality)
   claim every tile in result.tiles { tile.is_sampling() }
@@ -293,17 +218,6 @@ export fn Film.add(edit self, batch: [Sample]) -> Int {
   @rejected.total() - rejected_before
 }
 
-// The samples that are valid, are inside the picture and fall in a tile that's still sampling.
-spec fn Film.admitted(self, batch: [Sample]) -> [Checked] {
-  last = batch.last() else return []
-  @admitted(batch[..batch.size - 1]) + @admitted_of(last)
-}
-
-spec fn Film.admitted_of(self, sample: Sample) -> [Checked] {
-  :usable(good) = sample.check(@grid.width, @grid.height) else return []
-  if @tiles[@grid.tile_at(good.x.pixel, good.y.pixel)].is_sampling() { [good] } else { [] }
-}
-
 // Says that time is up, which can't be undone. From now on `max_samples` is `min_samples`, so a
 // pixel that has the minimum is settled, however noisy it is and whatever it holds. Tiles go on
 // taking samples until the next review, which finishes them in the usual way.
@@ -325,9 +239,6 @@ export fn Film.declare_time_up(edit self) {
     if tile.is_sampling() { tile.settle_for_minimum() }
   }
 }
-
-// Every method keeps this true. It's also so from the start if the caller set the two to be equal.
-spec fn Film.is_time_up(self) -> Bool { @quality.max_samples == @quality.min_samples }
 
 // Decides which tiles need more samples. The others take no more from now on, and each is finished
 // once no tile that takes samples or holds one can light it. A held sample is rejected once no tile
@@ -363,75 +274,11 @@ export fn Film.review(edit self) -> Review {
   claim every index, tile in old @tiles { identical(@tiles[index].canvas, tile.canvas) }
 
   work = @find_work()
-  prove if work.is_empty() {
-    every tile in @tiles { not tile.can_gain_light() }
-  } by {
-    prove every tile in @tiles { not tile.is_sampling() }
-    prove every sample: Checked { not can_get_witness(@tiles, sample) }
-    prove every tile in @tiles { tile.held.samples.first() is none }
-  }
-
+  proof holds_nothing_once_all_are_closed(self)
   Review { work, finished: @finish_tiles() }
 }
 
-spec fn Film.can_still_light(self, area: Area) -> Bool {
-  opaque
-
-  any tile in @tiles {
-    tile.can_gain_light() and area.is_near(tile.area(), @kernel.reach)
-  }
-}
-
-spec fn is_listed(work: [Work], tile: Int) -> Bool {
-  any item in work { item.tile == tile }
-}
-
-spec fn Work.describes(self, tiles: [Tile]) -> Bool {
-  tiles.get(@tile) is some(tile)
-    and @area == tile.area()
-    and identical(tile.shortfall(), some(@shortfall))
-}
-
-spec fn lists_no_tile_twice(work: [Work]) -> Bool {
-  every j in 0..work.size {
-    every i in 0..j { work[i].tile != work[j].tile }
-  }
-}
-
-// The list has just the tiles that are finished now and weren't before, each once and in order.
-spec fn lists_newly_finished(list: [Size], before: [Tile], after: [Tile]) -> Bool {
-  before.size == after.size
-    and is_rising(list)
-    and (every index in list { index < after.size })
-    and every index, tile in after {
-      list.has(index) == (tile.is_finished() and not before[index].is_finished())
-    }
-}
-
-spec fn is_rising(list: [Size]) -> Bool {
-  every j in 0..list.size {
-    every i in 0..j { list[i] < list[j] }
-  }
-}
-
-// The tile is as it was, but for held samples that no witness can reach.
-spec fn has_only_lost_hopeless(tile: Tile, before: Tile, tiles: [Tile]) -> Bool {
-  identical(tile.canvas, before.canvas)
-    and identical(tile.pixels, before.pixels)
-    and identical(tile.quality, before.quality)
-    and identical(tile.stage, before.stage)
-    and (before.stage is :waiting or identical(tile, before))
-    and tile.held.size <= before.held.size
-    and tile.holds_nothing_new(before)
-    and every sample: Checked {
-      tile.copies_of(sample) == before.copies_of(sample)
-        or (tile.copies_of(sample) < before.copies_of(sample)
-          and sample.copies_in(before.held.samples) > 0
-          and not can_get_witness(tiles, sample))
-    }
-}
-
-// Returns none if the tile isn't finished, or if there's no such tile.
+// Gives a finished tile's pixels. Returns none if it isn't finished, or if there's no such tile.
 export fn Film.final_tile(self, tile: Int) -> FinalTile? {
   claim (result is not none) == (0 <= tile < @tiles.size and @tiles[tile].is_finished())
 
@@ -485,13 +332,7 @@ export fn Film.report(self, tile: Int) -> TileReport? {
   if 0 <= tile < @tiles.size { report_on(tile, @tiles, @grid) } else { none }
 }
 
-// **Final is final.** Every method meets this `require`, whatever it does to the tile's neighbors.
-pub proof fn keeps_a_final_report(before: Film, after: Film, tile: Size) {
-  require keeps_progress(before.tiles, after.tiles), before.final_tile(tile) is not none
-
-  claim identical(after.report(tile), before.report(tile))
-}
-
+// Counts the samples so far, by what has become of them.
 export fn Film.tally(self) -> Tally {
   // **Counted once.**
   claim result.received == @received and result.rejected == @rejected
@@ -521,4 +362,25 @@ export fn Film.preview(self) -> List<Color> {
   }
 
   picture
+}
+
+// The last two promises are about a series of calls, so no one call can make them.
+
+// **No early rejection.** Which samples are in the picture depends only on which `add` let in, and
+// not on when the reviews came. A new film meets this `require`, and every method keeps it true.
+pub proof fn shows_just_the_believed(film: Film, sample: Checked) {
+  require film.holds_only_doubted(), film.keeps_all_believed()
+
+  claim every tile in film.tiles {
+    is_shown = tile.area().has(sample.x.pixel, sample.y.pixel) and film.evidence.believes(sample)
+    sample.copies_in(tile.canvas.samples)
+      == if is_shown { sample.copies_in(film.evidence.seen) } else { 0 }
+  }
+}
+
+// **Final is final.** Every method meets this `require`, whatever it does to the tile's neighbors.
+pub proof fn keeps_a_final_report(before: Film, after: Film, tile: Size) {
+  require keeps_progress(before.tiles, after.tiles), before.final_tile(tile) is not none
+
+  claim identical(after.report(tile), before.report(tile))
 }

@@ -1,4 +1,5 @@
-// Why neither taking a sample nor closing a tile loses a sample that could be real light.
+// The lemmas behind film.stet's claims, and the terms that only they and the helpers' claims use.
+// They show that neither taking a sample nor closing a tile loses one that could be real light.
 
 part of film
 
@@ -62,6 +63,48 @@ proof fn taking_loses_nothing(
   }
 }
 
+// No corroborated sample is still held in this pixel.
+spec fn Film.is_released_at(self, x: Int, y: Int) -> Bool {
+  opaque
+
+  every tile in @tiles { tile.is_released_at(x, y, @evidence) }
+}
+
+spec fn Film.is_released_except_around(self, witness: Checked) -> Bool {
+  every y in 0..@grid.height {
+    every x in 0..@grid.width { is_around(witness, x, y) or @is_released_at(x, y) }
+  }
+}
+
+proof fn released_everywhere(film: Film) {
+  claim every tile in film.tiles {
+    every sample in tile.held.samples {
+      sample.x.pixel < film.grid.width
+        and sample.y.pixel < film.grid.height
+        and if film.is_released_at(sample.x.pixel, sample.y.pixel) {
+          not film.evidence.believes(sample)
+        }
+    }
+  }
+}
+
+// The tile is as it was, but for held samples that no witness can reach.
+spec fn has_only_lost_hopeless(tile: Tile, before: Tile, tiles: [Tile]) -> Bool {
+  identical(tile.canvas, before.canvas)
+    and identical(tile.pixels, before.pixels)
+    and identical(tile.quality, before.quality)
+    and identical(tile.stage, before.stage)
+    and (before.stage is :waiting or identical(tile, before))
+    and tile.held.size <= before.held.size
+    and tile.holds_nothing_new(before)
+    and every sample: Checked {
+      tile.copies_of(sample) == before.copies_of(sample)
+        or (tile.copies_of(sample) < before.copies_of(sample)
+          and sample.copies_in(before.held.samples) > 0
+          and not can_get_witness(tiles, sample))
+    }
+}
+
 // `closed` is the film's tiles once one has closed, and `after` is once those around it have
 // rejected what they can.
 proof fn closing_loses_only_the_hopeless(film: Film, closed: [Tile], after: [Tile], index: Size) {
@@ -105,4 +148,14 @@ proof fn closing_loses_only_the_hopeless(film: Film, closed: [Tile], after: [Til
   }
 
   prove every tile in after { is_hopeful(tile, closed) } by { cases area.is_near(tile.area(), 1) }
+}
+
+proof fn holds_nothing_once_all_are_closed(film: Film) {
+  spec are_all_closed = every tile in film.tiles { not tile.is_sampling() }
+  claim if are_all_closed {
+    every tile in film.tiles { not tile.can_gain_light() }
+  } by {
+    prove every sample: Checked { not can_get_witness(film.tiles, sample) }
+    prove every tile in film.tiles { tile.held.samples.first() is none }
+  }
 }
