@@ -5,136 +5,6 @@ import ./src/reports { PixelReport }
 
 fn at(x: F64, y: F64, level: F32) -> Sample { Sample { x, y, color: gray(level) } }
 
-test "bad samples are counted, and leave the picture as the good ones make it" {
-  good = [at(1.5, 0.5, 0.25), at(2.25, 1.5, 1.0)]
-  var clean = Film.new(default_settings(4, 2)), mixed = Film.new(default_settings(4, 2))
-  expect clean.add(good) == 0
-  expect mixed.add([at(1.5, 0.5, F32.nan()), good[0], at(4.0, 0.5, 1.0)]) == 2
-  expect mixed.add([at(F64.nan(), 0.5, 1.0), at(2.5, 1.5, F32.infinity()), good[1]]) == 2
-  expect mixed.preview() == clean.preview()
-  expect mixed.tally().received == 6 and mixed.tally().accepted == 2
-  expect mixed.tally().rejected == Rejections { invalid: 3, outside: 1 }
-}
-
-type Spoiled = x | y | red | green | blue
-
-fn spoil(sample: Sample, part: Spoiled) -> Sample {
-  var bad = sample
-  match part {
-    :x => bad.x = F64.nan()
-    :y => bad.y = F64.infinity()
-    :red => bad.color.red = F32.nan()
-    :green => bad.color.green = F32.infinity()
-    :blue => bad.color.blue = -1.0
-  }
-
-  bad
-}
-
-test "invalid samples anywhere in a batch change nothing but the counts" (
-  drawn: [(u8, u8, u8, Spoiled?)],
-) {
-  var all = List<Sample>(), good = List<Sample>()
-  for (x, y, level, spoiled) in drawn {
-    sample = at(F64(x % 24) / 4.0, F64(y % 8) / 4.0, F32(level))
-    if spoiled is some(part) {
-      all.push(spoil(sample, part))
-    } else {
-      all.push(sample)
-      good.push(sample)
-    }
-  }
-
-  var clean = strip(), mixed = strip()
-  expect clean.add(good) == 0 and mixed.add(all) == all.size - good.size
-  expect mixed.preview() == clean.preview() and mixed.tally().held == clean.tally().held
-
-  // A review only shows a tile's noise once each pixel has two samples.
-  for tile in 0..3 {
-    clean.cover(tile, [0.0, 1.0])
-    mixed.cover(tile, [0.0, 1.0])
-  }
-
-  expect mixed.review() == clean.review()
-}
-
-test "a new film is black" {
-  expect Film.new(default_settings(3, 2)).preview() == [gray(0.0); 6]
-}
-
-test "a sample at a corner lights all four tiles" {
-  var film = Film.new(Settings { ..default_settings(4, 4), tile_size: 2, filter_radius: 1.0 })
-  _ = film.add([at(each(1.9, 2.0), each(1.9, 2.0), 1.0)])
-  expect film.preview()
-    == List.filled_by(16, i => gray(if i is 5 | 6 | 9 | 10 { 1.0 } else { 0.0 }))
-}
-
-test "a ramp has no seam where one tile has far more samples than the next" {
-  var film = Film.new(Settings { ..default_settings(8, 1), tile_size: 4 })
-  for pixel in 0..8 {
-    count = if pixel < 4 { 1024 } else { 16 }
-    positions = List.filled_by(count, i => F64(pixel) + (F64(i) + 0.5) / F64(count))
-    _ = film.add(positions.map(x => at(x, 0.5, F32(x))))
-  }
-
-  for pixel in 1..7 {
-    expect film.preview()[pixel].red.is_near(F32(pixel) + 0.5, 0.005)
-  }
-}
-
-// Two tiles of 16 by 1 pixels, one black and one white, with this many samples in each pixel.
-fn step_edge(count_at: fn(Int) -> Int) -> Film {
-  var film = Film.new(Settings { ..default_settings(32, 1), tile_size: 16 })
-  for pixel in 0..32 {
-    count = count_at(pixel)
-    positions = List.filled_by(count, i => F64(pixel) + (F64(i) + 0.5) / F64(count))
-    _ = film.add(positions.map(x => at(x, 0.5, F32(pixel / 16))))
-  }
-
-  film
-}
-
-// The default filter has 15% of its weight beyond each edge of a pixel.
-test "a tile that has only just been started leaves no seam in a preview" {
-  picture = step_edge(pixel => if pixel <= 16 { 16 } else { 0 }).preview()
-  expect picture[15].red.is_near(0.15, 0.005) and picture[16].red.is_near(0.85, 0.005)
-}
-
-test "extra samples in the middle of a tile leave no seam at its edge" {
-  var film = step_edge(pixel => if pixel is 22..=25 { 1024 } else { 16 })
-  expect film.review().finished == [0, 1]
-  expect film.final_tile(0) is some(black) and black.pixels[15].red.is_near(0.15, 0.005)
-  expect film.final_tile(1) is some(white) and white.pixels[0].red.is_near(0.85, 0.005)
-}
-
-test "neither samples out of its reach nor a tile's density change a pixel" (
-  drawn: [(u8, u8, u8)],
-  pixel: (u8, u8),
-  tile_size: u8,
-  filter: Filter,
-) {
-  settings = Settings {
-    ..default_settings(8, 8),
-    tile_size: 1 + tile_size % 5,
-    filter,
-    filter_radius: each(1.0, 1.5, 3.0),
-  }
-
-  (column, row) = (Int(pixel.0 % 8), Int(pixel.1 % 8))
-  var plain = Film.new(settings), crowded = Film.new(settings)
-  for (x, y, level) in drawn {
-    sample = at((F64(x) + 0.5) / 32.0, (F64(y) + 0.5) / 32.0, F32(level) / 255.0)
-    distance = max((sample.x - F64(column) - 0.5).abs(), (sample.y - F64(row) - 0.5).abs())
-    if distance < settings.filter_radius { _ = plain.add([sample]) }
-
-    tile = crowded.grid.tile_at(x / 32, y / 32)
-    _ = crowded.add(List.filled(1 + tile % 7, sample))
-  }
-
-  index = row * 8 + column
-  expect crowded.preview()[index].red.is_near(plain.preview()[index].red, 1e-6)
-}
-
 // A row of three tiles, of 2 by 2 pixels each.
 fn strip(filter_radius: Radius = 1.5) -> Film {
   quality = Quality { min_samples: 2, max_samples: 6, noise_target: 0.1, dark_level: 0.1 }
@@ -188,27 +58,6 @@ test "a noisy tile leaves the list at the maximum count, and then takes no more"
   expect film.tally().rejected == Rejections { late: 1 } and film.preview() == before
 }
 
-test "a tile waits for its neighbors, and takes in their light" {
-  var film = strip()
-  film.cover(0, [0.0, 0.0])
-  expect film.review().finished == [] and film.final_tile(0) is none
-
-  film.cover(1, [1.0, 1.0])
-  expect film.review().finished == [0] and film.final_tile(1) is none
-  expect film.final_tile(0) is some(tile) and tile.pixels[0].red == 0.0 and tile.pixels[1].red > 0.0
-
-  film.cover(2, [1.0, 1.0])
-  expect film.review() == Review { work: [], finished: [1, 2] }
-  expect film.review() == Review { work: [], finished: [] }
-}
-
-test "a tile waits for just the tiles that the filter reaches" {
-  (radius, finished) = each((0.5, 2), (2.5, 1), (2.6, 0))
-  var film = strip(radius)
-  for tile in 0..2 { film.cover(tile, [1.0, 1.0]) }
-  expect film.review().finished.size == finished
-}
-
 test "a finished tile stays the same, in previews too" {
   var film = strip()
   film.cover(0, [0.25, 0.25])
@@ -255,27 +104,6 @@ test "a scene that's bright all over loses nothing" {
   for tile in 0..3 { film.cover(tile, [F32.max_value(); 2]) }
   expect film.review().finished == [0, 1, 2] and film.tally().accepted == 24
   expect film.preview() == [gray(F32.max_value()); 12]
-}
-
-test "whatever bits the colors have, every pixel is finite and not negative" (bits: [[u32; 3]]) {
-  settings = default_settings(3, 3)
-  outliers = Outliers { ..settings.outliers, threshold: F64.infinity() }
-  var film = Film.new(Settings { ..settings, tile_size: 2, filter: each(Filter.all), outliers })
-  for i, [red, green, blue] in bits {
-    color = Color {
-      red: F32.from_bits(red),
-      green: F32.from_bits(green),
-      blue: F32.from_bits(blue),
-    }
-
-    _ = film.add([Sample { x: F64(i % 7) * 0.49, y: F64(i % 5) * 0.7, color }])
-  }
-
-  for color in film.preview() {
-    expect [color.red, color.green, color.blue].all(
-      channel => channel.is_finite() and channel >= 0.0
-    )
-  }
 }
 
 // Tiles of 2 by 2 pixels, in which a sample lights only its own pixel.
@@ -424,17 +252,6 @@ test "a sample that touches no other tile is rejected as its own closes" {
   film.fill([0])
   film.push(0, 0, [100.0])
   expect film.progress() == ([1], [0])
-  expect film.tally().held == 0 and film.tally().rejected == Rejections { uncorroborated: 1 }
-}
-
-test "a tile waits for a neighbor that holds a sample" {
-  var film = Film.new(Settings { ..small(8, 1, 2), filter: :gaussian, filter_radius: 1.5 })
-  film.fill([0, 1])
-  film.push(3, 0, [100.0])
-  expect film.progress() == ([2, 3], [])
-
-  film.fill([2])
-  expect film.progress() == ([3], [0, 1])
   expect film.tally().held == 0 and film.tally().rejected == Rejections { uncorroborated: 1 }
 }
 

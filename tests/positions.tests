@@ -55,6 +55,10 @@ fn expect_levels(given: [F32], wanted: [F32]) {
   }
 }
 
+test "a new film is black" {
+  expect Film.new(default_settings(3, 2)).preview() == [gray(0.0); 6]
+}
+
 test "with a radius of 1, a centered sample lights only its own pixel, across or down" {
   (width, height): (Side, Side) = each((64, 1), (1, 64))
   settings = Settings { ..filtered(each(Filter.all), 1.0, each(false, true)), width, height }
