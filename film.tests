@@ -5,12 +5,6 @@ import ./src/reports { PixelReport }
 
 fn at(x: F64, y: F64, level: F32) -> Sample { Sample { x, y, color: gray(level) } }
 
-// A row of three tiles, of 2 by 2 pixels each.
-fn strip(filter_radius: Radius = 1.5) -> Film {
-  quality = Quality { min_samples: 2, max_samples: 6, noise_target: 0.1, dark_level: 0.1 }
-  Film.new(Settings { ..default_settings(6, 2), tile_size: 2, filter_radius, quality })
-}
-
 // Gives each of a tile's pixels one sample at each level.
 fn Film.cover(edit self, tile: Size, levels: [F32]) {
   area = @grid.area(tile)
@@ -22,89 +16,6 @@ fn Film.cover(edit self, tile: Size, levels: [F32]) {
 }
 
 fn Film.work_list(edit self) -> List<Size> { @review().work.map(item => item.tile) }
-
-test "the work list has the noisiest tiles first, and follows new samples" {
-  var film = strip()
-  expect film.work_list() == [0, 1, 2]
-  film.cover(0, [1.0, 1.3])
-  film.cover(1, [0.0, 1.0])
-  expect film.work_list() == [2, 1, 0]
-  expect film.work_list() == [2, 1, 0]
-  film.cover(0, [1.15])
-  expect film.work_list() == [2, 1]
-}
-
-test "one pixel below the minimum keeps a tile on the list, and rejected samples don't help" {
-  var film = strip()
-  film.cover(0, [1.0, F32.nan(), -1.0])
-  for _ in 0..9 {
-    _ = film.add([at(0.5, 0.5, 1.0), at(1.5, 0.5, 1.0), at(0.5, 1.5, 1.0)])
-  }
-
-  expect film.work_list().has(0)
-  _ = film.add([at(1.5, 1.5, 1.0)])
-  expect not film.work_list().has(0)
-}
-
-test "a noisy tile leaves the list at the maximum count, and then takes no more" {
-  var film = strip()
-  film.cover(0, [0.0, 1.0, 0.0, 1.0, 0.0])
-  expect film.work_list().has(0)
-  film.cover(0, [1.0])
-  expect not film.work_list().has(0)
-
-  before = film.preview()
-  expect film.add([at(1.9, 0.5, 1.0)]) == 1
-  expect film.tally().rejected == Rejections { late: 1 } and film.preview() == before
-}
-
-test "a finished tile stays the same, in previews too" {
-  var film = strip()
-  film.cover(0, [0.25, 0.25])
-  film.cover(1, [0.5, 0.5])
-  _ = film.review()
-  first = film.final_tile(0) else panic("the tile is finished")
-  for tile in 0..3 { film.cover(tile, [1.0, 1.0]) }
-  _ = film.review()
-  expect film.final_tile(0) == first
-  expect [0, 1, 6, 7].map(pixel => film.preview()[pixel]) == first.pixels
-}
-
-test "there's no final tile outside the grid" {
-  expect strip().final_tile(each(-1, 3, Int.max_value())) is none
-}
-
-test "a lone firefly is held, counts for nothing, and is rejected when its tile closes" {
-  var film = strip()
-  film.cover(0, [0.5])
-  for (x, y) in [(1.5, 0.5), (0.5, 1.5), (1.5, 1.5)] { _ = film.add([at(x, y, 0.5)]) }
-  before = film.preview()
-  expect film.add([Sample { x: 0.5, y: 0.5, color: Color { ..gray(0.0), blue: 1e6 } }]) == 0
-  expect film.work_list().has(0) and film.tally().held == 1
-
-  film.push(0, 0, [0.5; 4])
-  expect film.work_list().has(0)
-  film.push(0, 0, [0.5])
-  expect not film.work_list().has(0) and film.preview() == before
-  expect film.tally()
-    == Tally { received: 13, accepted: 12, held: 0, rejected: Rejections { uncorroborated: 1 } }
-}
-
-test "witnesses in the next tile release a held sample, but not a far brighter one" {
-  var film = strip(0.5)
-  _ = film.add([at(1.5, 0.5, 100.0), at(1.5, 1.5, 1e6), at(2.5, 0.5, 90.0)])
-  expect film.tally().held == 3 and film.preview()[1] == gray(0.0)
-  _ = film.add([at(2.5, 1.5, 80.0)])
-  expect film.tally().held == 1 and film.tally().accepted == 3
-  expect film.preview()[1] == gray(100.0) and film.preview()[7] == gray(0.0)
-}
-
-test "a scene that's bright all over loses nothing" {
-  var film = strip()
-  for tile in 0..3 { film.cover(tile, [F32.max_value(); 2]) }
-  expect film.review().finished == [0, 1, 2] and film.tally().accepted == 24
-  expect film.preview() == [gray(F32.max_value()); 12]
-}
 
 // Tiles of 2 by 2 pixels, in which a sample lights only its own pixel.
 fn small(width: Side, height: Side, max_samples: Int) -> Settings {
@@ -122,59 +33,6 @@ fn Film.shortfalls(edit self) -> List<Shortfall> { @review().work.map(item => it
 
 fn Film.final_pixels(self, tile: Int) -> List<Color>? { @final_tile(tile)?.pixels }
 
-// One pixel, which has no noise and holds a sample of 100.
-fn star() -> Film {
-  var film = Film.new(small(1, 1, 8))
-  film.push(0, 0, [0.5, 0.5, 100.0])
-  expect film.shortfalls()
-    == [Shortfall { unsettled_pixels: 1, fewest_samples: 2, worst_noise: 0.0 }]
-  expect film.tally().held == 1
-  film
-}
-
-test "a pixel that holds a sample stays on the list, so that its witnesses can come" {
-  var film = star()
-  film.push(0, 0, [100.0, 100.0, 100.0, 0.5, 0.5])
-  expect film.review() == Review { work: [], finished: [0] }
-  expect film.final_pixels(0) == [gray(50.25)]
-  expect film.tally() == Tally { received: 8, accepted: 8, held: 0, rejected: Rejections {} }
-}
-
-test "a true firefly keeps its pixel on the list until the maximum count" {
-  var film = star()
-  film.push(0, 0, [0.5; 5])
-  expect film.shortfalls()
-    == [Shortfall { unsettled_pixels: 1, fewest_samples: 7, worst_noise: 0.0 }]
-
-  film.push(0, 0, [0.5])
-  expect film.review() == Review { work: [], finished: [0] }
-  expect film.final_pixels(0) == [gray(0.5)]
-  expect film.tally()
-    == Tally { received: 9, accepted: 8, held: 0, rejected: Rejections { uncorroborated: 1 } }
-}
-
-test "a pixel's first sample only meets an infinite noise target" {
-  (noise_target, is_met) = each((1e300, false), (F64.infinity(), true))
-  settings = small(1, 1, 8)
-  quality = Quality { ..settings.quality, min_samples: 1, noise_target }
-  var film = Film.new(Settings { ..settings, quality })
-  film.push(0, 0, [1.0])
-  if is_met {
-    expect film.progress() == ([], [0]) and film.final_pixels(0) == [gray(1.0)]
-  } else {
-    expect film.shortfalls()
-      == [Shortfall { unsettled_pixels: 1, fewest_samples: 1, worst_noise: F64.infinity() }]
-  }
-}
-
-test "holding a sample unsettles a pixel that the last review found settled" {
-  var film = Film.new(small(2, 1, 8))
-  film.push(0, 0, [1.0, 1.0])
-  expect film.shortfalls().map(shortfall => shortfall.unsettled_pixels) == [1]
-  film.push(0, 0, [100.0])
-  expect film.shortfalls().map(shortfall => shortfall.unsettled_pixels) == [2]
-}
-
 // Gives each of the tiles' pixels two samples of 1.
 fn Film.fill(edit self, tiles: [Size]) {
   for tile in tiles { @cover(tile, [1.0, 1.0]) }
@@ -184,120 +42,6 @@ fn Film.fill(edit self, tiles: [Size]) {
 fn Film.progress(edit self) -> (List<Size>, List<Size>) {
   review = @review()
   (review.work.map(item => item.tile), review.finished)
-}
-
-// Two tiles, of which the first has left the list, and holds a sample of 100 beside the second.
-fn highlight_at_edge() -> Film {
-  var film = Film.new(small(4, 1, 2))
-  film.fill([0])
-  film.push(1, 0, [100.0])
-  expect film.progress() == ([1], []) and film.tally().held == 1
-  film
-}
-
-test "a sample at a closed tile's edge waits for witnesses in the next tile" {
-  var film = highlight_at_edge()
-  expect film.add([at(1.5, 0.5, 100.0)]) == 1
-
-  film.push(2, 0, [100.0; 3])
-  film.push(3, 0, [1.0, 1.0])
-  expect film.tally()
-    == Tally { received: 11, accepted: 10, held: 0, rejected: Rejections { late: 1 } }
-  expect film.progress() == ([], [0, 1])
-  expect film.final_pixels(0) == [gray(1.0), gray(34.0)]
-  expect film.final_pixels(1) == [gray(100.0), gray(1.0)]
-}
-
-test "a sample at an edge is rejected once the next tile closes without a witness" {
-  var film = highlight_at_edge()
-  film.fill([1])
-  expect film.progress() == ([], [0, 1])
-  expect film.tally()
-    == Tally { received: 9, accepted: 8, held: 0, rejected: Rejections { uncorroborated: 1 } }
-  expect film.final_pixels(each(0, 1)) == [gray(1.0), gray(1.0)]
-}
-
-test "a rejected firefly is still a witness" {
-  var film = Film.new(small(4, 1, 2))
-  for x in 0..2 { film.push(x, 0, [1.0, 1.0, 100.0]) }
-  expect film.progress() == ([1], [])
-  expect film.tally()
-    == Tally { received: 6, accepted: 4, held: 1, rejected: Rejections { uncorroborated: 1 } }
-
-  film.push(2, 0, [100.0, 100.0])
-  expect film.tally()
-    == Tally { received: 8, accepted: 5, held: 2, rejected: Rejections { uncorroborated: 1 } }
-  expect film.preview() == [gray(1.0), gray(34.0), gray(0.0), gray(0.0)]
-}
-
-test "a late sample is no witness" {
-  var film = highlight_at_edge()
-  expect film.add([at(1.5, 0.5, 100.0)]) == 1
-  film.push(2, 0, [100.0, 100.0])
-  expect film.tally()
-    == Tally { received: 8, accepted: 4, held: 3, rejected: Rejections { late: 1 } }
-  expect film.preview() == [gray(1.0), gray(1.0), gray(0.0), gray(0.0)]
-}
-
-test "with a threshold of 0, the faintest light is held and black isn't" {
-  settings = small(1, 1, 2)
-  outliers = Outliers { ..settings.outliers, threshold: 0.0 }
-  var film = Film.new(Settings { ..settings, outliers })
-  film.push(0, 0, [0.0, 1e-30])
-  expect film.tally().accepted == 1 and film.tally().held == 1 and film.preview() == [gray(0.0)]
-}
-
-test "a sample that touches no other tile is rejected as its own closes" {
-  var film = Film.new(small(4, 1, 2))
-  film.fill([0])
-  film.push(0, 0, [100.0])
-  expect film.progress() == ([1], [0])
-  expect film.tally().held == 0 and film.tally().rejected == Rejections { uncorroborated: 1 }
-}
-
-test "a sample at a corner waits for the tile across it" {
-  var film = Film.new(small(4, 4, 2))
-  film.fill([0, 1, 2])
-  film.push(1, 1, [100.0])
-  expect film.progress() == ([3], [1, 2]) and film.tally().held == 1
-
-  film.push(2, 2, [100.0; 3])
-  expect film.progress() == ([3], [0])
-  expect film.final_pixels(0) == [gray(1.0), gray(1.0), gray(1.0), gray(34.0)]
-}
-
-test "the same samples give the same final picture, whenever the reviews come" (seed: u32) {
-  var rng = random.new(seed)
-  settings = Settings {
-    ..small(1 + rng.below(7), 1 + rng.below(5), 2 + rng.below(4)),
-    tile_size: 1 + rng.below(3),
-    filter: :gaussian,
-    filter_radius: 0.5 + F64(rng.below(3)),
-  }
-
-  // Each batch goes to a tile that's on the list, so no sample is late.
-  var often = Film.new(settings), once = Film.new(settings), work = often.review().work
-  while not work.is_empty() {
-    area = work[rng.below(work.size)].area
-    batch = List.filled_by(
-      3 * area.pixel_count(),
-      _ => at(
-        F64(area.left) + F64(area.width()) * rng.float(),
-        F64(area.top) + F64(area.height()) * rng.float(),
-        if rng.below(10) == 0 { F32(10 << rng.below(5)) } else { 1.0 },
-      ),
-    )
-
-    expect often.add(batch) == 0 and once.add(batch) == 0
-    work = often.review().work
-  }
-
-  expect once.review().work.is_empty() and once.tally() == often.tally()
-  for tile in 0..once.tiles.size {
-    wanted = once.final_pixels(tile) else panic("the work list is empty")
-    given = often.final_pixels(tile) else panic("the work list is empty")
-    for index, color in wanted { expect given[index].red.is_near(color.red, 1e-6 * color.red) }
-  }
 }
 
 // The same as `small`, but weighed by pixel.

@@ -4,9 +4,9 @@ import /film { Film, Settings, default_settings }
 import /src/filters { Filter, Radius }
 import /src/grid { Area, Side }
 import /src/helpers { gray }
-import /src/noise { Quality }
+import /src/noise { Quality, Shortfall }
 import /src/outliers { Outliers }
-import /src/samples { Sample }
+import /src/samples { Color, Sample }
 
 // Unless a test says otherwise, tiles are 2 by 2 and a sample lights only its own pixel.
 pub fn small(
@@ -57,4 +57,25 @@ pub fn area_of(film: Film, tile: Size) -> Area {
 pub fn progress(edit film: Film) -> (List<Size>, List<Size>) {
   review = film.review()
   (review.work.map(item => item.tile), review.finished)
+}
+
+// Reviews the film, and gives what each listed tile lacks.
+pub fn shortfalls(edit film: Film) -> List<Shortfall> {
+  film.review().work.map(item => item.shortfall)
+}
+
+pub fn final_pixels(film: Film, tile: Int) -> List<Color> {
+  film.final_tile(tile)?.pixels else panic("the tile is finished")
+}
+
+// Gray pictures that are equal but for rounding.
+pub fn expect_same_picture(given: [Color], wanted: [Color]) {
+  expect given.size == wanted.size
+  for index, color in wanted { expect given[index].red.is_near(color.red, 1e-6 * color.red) }
+}
+
+pub fn all_tiles(film: Film) -> List<Size> {
+  var tiles = List<Size>()
+  while film.report(tiles.size) is not none { tiles.push(tiles.size) }
+  tiles
 }
