@@ -44,86 +44,6 @@ fn Film.progress(edit self) -> (List<Size>, List<Size>) {
   (review.work.map(item => item.tile), review.finished)
 }
 
-// The same as `small`, but weighed by pixel.
-fn by_pixel(width: Side, height: Side, tile_size: Side = 32, max_samples: Int = 8) -> Settings {
-  Settings { ..small(width, height, max_samples), tile_size, weigh_by_pixel: true }
-}
-
-expect not default_settings(1, 1).weigh_by_pixel
-
-test "a pixel only leans toward a neighbor with more samples if it isn't weighed by pixel" {
-  (weigh_by_pixel, levels) = each((true, [F32(3), 2.0, 0.0]), (false, [F32(4.8), 4.0, 0.0]))
-  var film = Film.new(Settings { ..by_pixel(3, 1), filter_radius: 1.5, weigh_by_pixel })
-  film.push(0, 0, [6.0; 8])
-  for x in 1..3 { film.push(x, 0, [0.0, 0.0]) }
-  expect film.progress() == ([], [0])
-  expect film.final_pixels(0) == levels.map(gray)
-  expect film.reported(0).map(pixel => pixel.accepted) == [8, 2, 2] and film.wanted() == []
-}
-
-test "a pixel's own samples are averaged with the filter's weights" {
-  (weigh_by_pixel, left, right) = each((true, 18.0 / 7.0, 2.0 / 7.0), (false, 1.5, 2.0 / 19.0))
-  var film =
-    Film.new(Settings { ..by_pixel(2, 1), filter: :tent, filter_radius: 1.0, weigh_by_pixel })
-  _ = film.add([at(0.25, 0.5, 4.0), at(0.75, 0.5, 2.0)])
-  _ = film.add([at(1.25, 0.5, 0.0); 6])
-  expect F64(film.preview()[0].red).is_near(left, 1e-6)
-  expect F64(film.preview()[1].red).is_near(right, 1e-6)
-}
-
-// A sample that's somewhere in a picture of 8 by 8 pixels. Half of the levels are above 8.
-fn drawn_sample(drawn: (u8, u8, u8)) -> Sample {
-  at((F64(drawn.0) + 0.5) / 32.0, (F64(drawn.1) + 0.5) / 32.0, F32(drawn.2) / 16.0)
-}
-
-fn expect_same_picture(film: Film, other: Film) {
-  given = film.preview()
-  for index, color in other.preview() {
-    expect given[index].red.is_near(color.red, 1e-6 * color.red)
-  }
-}
-
-test "weighing by pixel gives the colors that tiles of one pixel do" (
-  drawn: [(u8, u8, u8)],
-  tile_size: u8,
-  filter: Filter,
-) {
-  settings = Settings {
-    ..by_pixel(8, 8, 1 + tile_size % 9),
-    filter,
-    filter_radius: each(0.7, 1.5, 3.0),
-  }
-
-  var film = Film.new(settings)
-  var tiny = Film.new(Settings { ..settings, tile_size: 1, weigh_by_pixel: false })
-  expect film.add(drawn.map(drawn_sample)) == 0 and tiny.add(drawn.map(drawn_sample)) == 0
-  expect_same_picture(film, tiny)
-}
-
-test "accepting each of a pixel's samples more than once changes no color" (
-  drawn: [(u8, u8, u8)],
-  copies: [u8; 64],
-  tile_size: u8,
-  filter: Filter,
-) {
-  // Copies would be witnesses for each other, so nothing is held.
-  settings = Settings {
-    ..by_pixel(8, 8, 1 + tile_size % 9),
-    filter,
-    filter_radius: each(0.7, 1.5, 3.0),
-    outliers: Outliers { threshold: F64.infinity(), ratio: 4.0, witnesses: 3 },
-  }
-
-  var plain = Film.new(settings), crowded = Film.new(settings)
-  for (x, y, level) in drawn {
-    sample = drawn_sample((x, y, level))
-    expect plain.add([sample]) == 0
-    expect crowded.add(List.filled(1 + copies[y / 32 * 8 + x / 32] % 4, sample)) == 0
-  }
-
-  expect_same_picture(crowded, plain)
-}
-
 fn Film.reported(self, tile: Int) -> List<PixelReport> {
   @report(tile)?.pixels else panic("the tile exists")
 }
@@ -142,113 +62,6 @@ fn Film.wanted_in(self, tile: Size) -> List<(Int, Int)> {
 // The wanted pixels of a picture that's one row.
 fn Film.wanted(self) -> List<Int> {
   List.filled_by(@tiles.size, tile => @wanted_in(tile)).flat_map(own => own.map(pixel => pixel.0))
-}
-
-test "a held sample makes the pixels around it wanted, but keeps no other tile on the list" {
-  var film = Film.new(by_pixel(6, 1, 3))
-  film.fill([0, 1])
-  film.push(2, 0, [100.0])
-  expect film.reported(0)[2] == PixelReport { accepted: 2, held: 1, noise: 0.0, is_wanted: true }
-  expect film.wanted() == [1, 2, 3]
-  expect film.progress() == ([0], [1]) and film.wanted() == [1, 2]
-}
-
-test "there's no report outside the grid" {
-  expect Film.new(by_pixel(3, 1)).report(each(Int.min_value(), -1, 1, Int.max_value())) is none
-}
-
-test "a pixel that only gets invalid samples stays wanted, and its neighbors until the maximum" {
-  var film = Film.new(by_pixel(3, 1, max_samples: 4))
-  empty = PixelReport { accepted: 0, held: 0, noise: F64.infinity(), is_wanted: true }
-  expect film.report(0) == TileReport {
-    area: Area { left: 0, top: 0, right: 3, bottom: 1 },
-    pixels: [empty, empty, empty],
-  }
-
-  for round in 0..2 {
-    for x in [0, 2] { film.push(x, 0, [1.0, 1.0]) }
-    expect film.add([at(1.5, 0.5, F32.nan())]) == 1
-    if round == 0 { expect film.wanted() == [0, 1, 2] }
-  }
-
-  expect film.wanted() == [1] and film.reported(0)[1] == empty
-}
-
-test "a pixel is wanted for one across a tile's corner, unless its own tile has left the list" {
-  var film = Film.new(by_pixel(6, 6, 3))
-  for y in 0..6 {
-    for x in 0..6 {
-      if not (x == y and x is 2 | 5) { film.push(x, y, [1.0, 1.0]) }
-    }
-  }
-
-  expect film.review().work.map(item => (item.tile, item.shortfall.unsettled_pixels))
-    == [(0, 1), (3, 1)]
-  expect film.wanted_in(0) == [(1, 1), (2, 1), (1, 2), (2, 2)]
-  expect film.wanted_in(3) == [(3, 3), (4, 4), (5, 4), (4, 5), (5, 5)]
-  expect film.wanted_in(1) == [] and film.wanted_in(2) == []
-}
-
-test "a sample for an unwanted pixel is taken, and a report shows it before any review" {
-  var film = Film.new(by_pixel(5, 1))
-  for x in 1..5 { film.push(x, 0, [1.0, 1.0]) }
-  expect film.work_list() == [0] and film.wanted() == [0, 1]
-
-  film.push(4, 0, [4.0])
-  pixel = film.reported(0)[4]
-  expect pixel.accepted == 3 and pixel.noise.is_near(0.5, 1e-12)
-  expect film.wanted() == [0, 1, 3, 4]
-}
-
-test "a sample that's accepted after its tile has closed is weighed and reported in its pixel" {
-  var film = Film.new(Settings { ..by_pixel(4, 1, 2, 2), filter_radius: 1.5 })
-  film.fill([0])
-  film.push(1, 0, [100.0])
-  expect film.progress() == ([1], []) and film.wanted() == [2, 3]
-  expect film.reported(0)[1] == PixelReport { accepted: 2, held: 1, noise: 0.0, is_wanted: false }
-
-  film.push(2, 0, [100.0; 3])
-  film.push(3, 0, [1.0, 1.0])
-  expect film.progress() == ([], [0, 1])
-  expect film.final_pixels(0) == [gray(17.5), gray(45.0)]
-  expect film.final_pixels(1) == [gray(45.0), gray(50.5)]
-
-  pixels = film.reported(0) + film.reported(1)
-  expect pixels.map(pixel => (pixel.accepted, pixel.held)) == [(2, 0), (3, 0), (3, 0), (2, 0)]
-  expect pixels[1].noise.is_near(33.0 / 34.0, 1e-12)
-}
-
-test "following the reports ends a render, in the same steps however it's weighed" (seed: u32) {
-  var rng = random.new(seed)
-  settings = Settings {
-    ..by_pixel(1 + rng.below(12), 1 + rng.below(9), 1 + rng.below(6), 2 + rng.below(12)),
-    filter_radius: 0.5 + F64(rng.below(3)),
-  }
-
-  var film = Film.new(settings), other = Film.new(Settings { ..settings, weigh_by_pixel: false })
-  var finals = Map<Size, TileReport?>()
-  loop {
-    review = film.review()
-    expect other.review() == review and other.tally() == film.tally()
-    for tile in review.finished { finals[tile] = film.report(tile) }
-    for tile, report in finals { expect film.report(tile) == report }
-
-    var batch = List<Sample>(), pixels = List<PixelReport>()
-    for tile in 0..film.tiles.size {
-      expect other.report(tile) == film.report(tile)
-      expect film.wanted_in(tile).is_empty() != review.work.any(item => item.tile == tile)
-      pixels.append(film.reported(tile))
-      for (x, y) in film.wanted_in(tile) {
-        level = if rng.below(20) == 0 { F32(2 << rng.below(6)) } else { 1.0 }
-        batch.push(at(F64(x) + rng.float() / 2.0, F64(y) + rng.float() / 2.0, level))
-      }
-    }
-
-    expect pixels.sum(pixel => pixel.accepted) == film.tally().accepted
-    expect pixels.sum(pixel => pixel.held) == film.tally().held
-    if review.work.is_empty() { break }
-    expect film.add(batch) == 0 and other.add(batch) == 0
-  }
 }
 
 test "once time is up, the next review finishes a noisy tile" {

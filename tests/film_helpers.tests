@@ -6,6 +6,7 @@ import /src/grid { Area, Side }
 import /src/helpers { gray }
 import /src/noise { Quality, Shortfall }
 import /src/outliers { Outliers }
+import /src/reports { PixelReport }
 import /src/samples { Color, Sample }
 
 // Unless a test says otherwise, tiles are 2 by 2 and a sample lights only its own pixel.
@@ -69,13 +70,33 @@ pub fn final_pixels(film: Film, tile: Int) -> List<Color> {
 }
 
 // Gray pictures that are equal but for rounding.
-pub fn expect_same_picture(given: [Color], wanted: [Color]) {
-  expect given.size == wanted.size
-  for index, color in wanted { expect given[index].red.is_near(color.red, 1e-6 * color.red) }
+pub fn expect_same_picture(given: [Color], expected: [Color]) {
+  expect given.size == expected.size
+  for index, color in expected { expect given[index].red.is_near(color.red, 1e-6 * color.red) }
 }
 
 pub fn all_tiles(film: Film) -> List<Size> {
   var tiles = List<Size>()
   while film.report(tiles.size) is not none { tiles.push(tiles.size) }
   tiles
+}
+
+pub fn reported(film: Film, tile: Int) -> List<PixelReport> {
+  film.report(tile)?.pixels else panic("the tile exists")
+}
+
+// The columns and rows of a tile's wanted pixels.
+pub fn wanted_in(film: Film, tile: Size) -> List<(Int, Int)> {
+  area = area_of(film, tile)
+  var pixels = List<(Int, Int)>()
+  for index, pixel in reported(film, tile) {
+    if pixel.is_wanted { pixels.push((area.x_of(index), area.y_of(index))) }
+  }
+
+  pixels
+}
+
+// The wanted pixels of a picture that's one row.
+pub fn wanted(film: Film) -> List<Int> {
+  all_tiles(film).flat_map(tile => wanted_in(film, tile).map(pixel => pixel.0))
 }

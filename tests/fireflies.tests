@@ -98,7 +98,7 @@ fn highlight_at_edge() -> Film {
 
 test "a sample at a closed tile's edge waits for witnesses in the next tile" {
   var film = highlight_at_edge()
-  expect film.add([at(1.5, 0.5, 100.0)]) == 1
+  push(edit film, 1, 0, [100.0], rejected: 1)
 
   push(edit film, 2, 0, [100.0; 3])
   push(edit film, 3, 0, [1.0, 1.0])
@@ -152,7 +152,7 @@ test "a rejected firefly is still a witness" {
 
 test "a late sample is no witness" {
   var film = highlight_at_edge()
-  expect film.add([at(1.5, 0.5, 100.0)]) == 1
+  push(edit film, 1, 0, [100.0], rejected: 1)
   push(edit film, 2, 0, [100.0, 100.0])
   expect film.tally()
     == Tally { received: 8, accepted: 4, held: 3, rejected: Rejections { late: 1 } }
