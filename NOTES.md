@@ -7,7 +7,7 @@
 4. **Final is final.** A finished tile's pixels and its report never change.
 5. **No seams.** A sample near a tile's edge lights the pixels on both sides, and a tile isn't finished while a neighbor could still light it.
 6. **No lone fireflies.** An extremely bright sample stays out of the picture until others corroborate it, and goes in once they do.
-7. **Time for witnesses.** Until time is up, no tile leaves the work list while one of its pixels holds a sample and is below `max_samples`.
+7. **Time for witnesses.** Until time is up, no tile closes while one of its pixels holds a sample and is below `max_samples`.
 8. **No early rejection.** A sample is only rejected as uncorroborated once no witness can arrive any more. So when none is late, the same samples give the same final picture, but for rounding, whenever the reviews came.
 9. **No leaning.** With `weigh_by_pixel` on, a pixel's part in the picture doesn't depend on how many samples it got. Accepting each of its samples twice changes no color, but for rounding.
 10. **Work is wanted.** Right after a review, a tile has a wanted pixel exactly when it is listed, and every unsettled pixel is wanted.

@@ -64,7 +64,7 @@ pub data Rejections {
   invalid: Size = 0,
   // The position wasn't in the picture.
   outside: Size = 0,
-  // Its tile had already left the work list.
+  // Its tile had already closed.
   late: Size = 0,
   // It was still held when no witness could arrive any more.
   uncorroborated: Size = 0,
@@ -107,10 +107,10 @@ pub type Film {
       and tile.canvas.reach == @kernel.reach
       and tile.canvas.is_by_pixel == @weigh_by_pixel
   }
-  // A tile keeps the maximum that it left the work list with.
+  // A tile keeps the maximum that it closed with.
   claim every tile in @tiles {
     identical(tile.quality, @quality)
-      or (not tile.is_sampling() and identical(tile.quality.minimum_only(), @quality))
+      or (not tile.is_open() and identical(tile.quality.minimum_only(), @quality))
   }
   // **Counted once.**
   claim @received == @tiles.sum(tile => tile.kept()) + @rejected.total()
@@ -119,7 +119,7 @@ pub type Film {
   claim every method {
     every index, tile in old @tiles { @tiles[index].only_changed_by_accepting(tile) }
   }
-  // **No seams.** No tile that takes samples or holds one is within reach of a finished one.
+  // **No seams.** No tile that's open or holds a sample is within reach of a finished one.
   claim every tile in @tiles {
     every other in @tiles {
       if tile.is_finished() and other.can_gain_light() {
@@ -165,10 +165,10 @@ pub type Film {
     every index, tile in old @tiles { identical(@tiles[index].stage, tile.stage) }
   }
 
-// Makes a film that has no samples yet, with every tile on the work list.
+// Makes a film that has no samples yet, and whose tiles are all open.
 export fn Film.new(settings: Settings) -> Film {
   claim result.received == 0 and identical(result.quality, settings.quality)
-  claim every tile in result.tiles { tile.is_sampling() }
+  claim every tile in result.tiles { tile.is_open() }
   claim result.holds_only_doubted() and result.keeps_all_believed()
   claim result.evidence.seen.is_empty()
   claim identical(result.evidence.rule, settings.outliers)
@@ -219,8 +219,8 @@ export fn Film.add(edit self, batch: [Sample]) -> Int {
 }
 
 // Says that time is up, which can't be undone. From now on `max_samples` is `min_samples`, so a
-// pixel that has the minimum is settled, however noisy it is and whatever it holds. Tiles go on
-// taking samples until the next review, which finishes them in the usual way.
+// pixel that has the minimum is settled, however noisy it is and whatever it holds. Open tiles
+// stay open until the next review, which finishes them in the usual way.
 export fn Film.declare_time_up(edit self) {
   claim @is_time_up()
 
@@ -228,29 +228,29 @@ export fn Film.declare_time_up(edit self) {
   claim identical(self, Film { ..old self, quality: @quality, tiles: @tiles })
   claim every index, tile in old @tiles { @tiles[index].is_same_but_for_quality(tile) }
 
-  // It changes nothing the second time, and no tile that has left the work list.
+  // It changes nothing the second time, and no closed tile.
   claim if (old self).is_time_up() { identical(self, old self) }
-  claim every index, tile in old @tiles { tile.is_sampling() or identical(@tiles[index], tile) }
+  claim every index, tile in old @tiles { tile.is_open() or identical(@tiles[index], tile) }
 
   if @quality.max_samples == @quality.min_samples { return }
 
   @quality = @quality.minimum_only()
   for edit tile in @tiles {
-    if tile.is_sampling() { tile.settle_for_minimum() }
+    if tile.is_open() { tile.settle_for_minimum() }
   }
 }
 
-// Decides which tiles need more samples. The others take no more from now on, and each is finished
-// once no tile that takes samples or holds one can light it. A held sample is rejected once no tile
-// that takes samples has its pixel, or any of the eight around it.
+// Lists the tiles that need more samples, which stay open. The others close, and take no more. Each
+// of those is finished once no tile that's open or holds a sample can light it. A held sample is
+// rejected once no open tile has its pixel, or any of the eight around it.
 export fn Film.review(edit self) -> Review {
   claim every index, tile in @tiles { is_listed(result.work, index) == not tile.is_settled() }
-  claim every index, tile in @tiles { is_listed(result.work, index) == tile.is_sampling() }
+  claim every index, tile in @tiles { is_listed(result.work, index) == tile.is_open() }
   claim if result.work.is_empty() {
     every tile in @tiles { tile.is_finished() and tile.held.size == 0 }
   }
 
-  // **Time for witnesses.** A tile stays on the list for the sake of each sample that it holds.
+  // **Time for witnesses.** A tile stays open for the sake of each sample that it holds.
   claim every index, tile in old @tiles {
     is_listed(result.work, index)
       or every sample in tile.held.samples { tile.accepted_with(sample) >= @quality.max_samples }
@@ -317,11 +317,11 @@ export fn Film.report(self, tile: Int) -> TileReport? {
   // **Counted once.** The tally adds up the same two numbers of each tile.
   claim if result is some(given) { given.adds_up_to(@tiles[tile]) }
 
-  // **Work is wanted.** A review leaves just the unsettled tiles sampling, and lists just those.
+  // **Work is wanted.** A review leaves just the unsettled tiles open, and lists just those.
   claim if result is some(given) {
     given.wants_each_unsettled(@tiles[tile])
       and (@tiles[tile].is_settled() or given.wants_any())
-      and (@tiles[tile].is_sampling() or not given.wants_any())
+      and (@tiles[tile].is_open() or not given.wants_any())
   }
 
   // Once time is up, just the pixels below the minimum are wanted.

@@ -13,9 +13,9 @@ pub data PixelReport {
   held: Size,
   // To compare with `noise_target`. It's infinite below two accepted samples.
   noise: F64,
-  // Its tile hasn't left the work list, it has fewer than `max_samples` accepted, and it or one of
-  // the eight pixels around it is unsettled. Once time is up, it also has to have fewer than
-  // `min_samples`. This is only advice.
+  // Its tile is open, it has fewer than `max_samples` accepted, and it or one of the eight pixels
+  // around it is unsettled. Once time is up, it also has to have fewer than `min_samples`. This is
+  // only advice.
   is_wanted: Bool,
 }
 
@@ -46,7 +46,7 @@ spec fn PixelReport.describes(self, at: Size, tile: Tile, has_unsettled_around: 
     and identical(@noise, tile.pixels[at].noise(tile.quality.dark_level))
     and (@accepted >= 2 or @noise == F64.infinity())
     and @is_wanted
-      == (tile.is_sampling() and @accepted < tile.quality.max_samples and has_unsettled_around)
+      == (tile.is_open() and @accepted < tile.quality.max_samples and has_unsettled_around)
 }
 
 pub spec fn TileReport.describes(self, tile: Tile, tiles: [Tile]) -> Bool {
@@ -108,9 +108,7 @@ inline fn report_on_pixel(at: Size, tile: Tile, has_unsettled_around: Bool) -> P
     held: tile.held.at(tile.area().x_of(at), tile.area().y_of(at)).size,
     noise: pixel.noise(tile.quality.dark_level),
     // Its neighbors bring an unsettled pixel witnesses, and find the rest of a rare light.
-    is_wanted: tile.is_sampling()
-      and pixel.count < tile.quality.max_samples
-      and has_unsettled_around,
+    is_wanted: tile.is_open() and pixel.count < tile.quality.max_samples and has_unsettled_around,
   }
 }
 

@@ -8,13 +8,14 @@ import ./noise { Estimate, Quality, Shortfall, are_settled, find_shortfall }
 import ./outliers { Evidence }
 import ./samples { Checked, Color }
 
-// A tile that has had enough samples takes no more, and waits for its neighbors. Their samples may
-// still corroborate one that it holds.
-pub type Stage = sampling | waiting | finished(List<Color>)
+// A tile is open while it takes samples, and the work list has just the open tiles. Once it has had
+// enough, a review closes it for good. Its neighbors' samples may then still light it, or
+// corroborate one that it holds. When they no longer can, the closed tile is finished.
+pub type Stage = open | closed | finished(List<Color>)
 
 pub type Tile {
   pub readonly quality: Quality,
-  pub readonly stage: Stage = :sampling,
+  pub readonly stage: Stage = :open,
   pub readonly canvas: Canvas,
   pub readonly pixels: List<Estimate>,
   pub readonly held: Held = Held.new(),
@@ -30,7 +31,7 @@ pub type Tile {
   claim @canvas.sample_count == @pixels.sum(pixel => pixel.count)
   // **Enough samples.** A pixel's count is that of the accepted samples that fell in it.
   claim every index, pixel in @pixels { pixel.count == @canvas.samples_in(index) }
-  claim @stage is :sampling or @is_settled()
+  claim @stage is :open or @is_settled()
   // **No contamination.**
   claim if @stage is :finished(colors) { is_picture_of(colors, @canvas.area) }
   // **No contamination.** Its light and its noise only change when it accepts a sample.
@@ -46,8 +47,8 @@ pub spec fn are_laid_out(tiles: [Tile], grid: Grid) -> Bool {
 }
 
 pub fn Tile.area(self) -> Area { @canvas.area }
-pub fn Tile.is_sampling(self) -> Bool { @stage is :sampling }
-pub fn Tile.can_gain_light(self) -> Bool { @is_sampling() or @held.size > 0 }
+pub fn Tile.is_open(self) -> Bool { @stage is :open }
+pub fn Tile.can_gain_light(self) -> Bool { @is_open() or @held.size > 0 }
 pub spec fn Tile.kept(self) -> Int { @canvas.sample_count + @held.size }
 pub spec fn Tile.is_finished(self) -> Bool { @stage is :finished(_) }
 
@@ -96,7 +97,7 @@ pub spec fn Tile.accounts_for(self, arrived: [Checked]) -> Bool {
   opaque
 
   every sample: Checked {
-    if @is_sampling() and @area().has(sample.x.pixel, sample.y.pixel) {
+    if @is_open() and @area().has(sample.x.pixel, sample.y.pixel) {
       @copies_of(sample) == sample.copies_in(arrived)
     } else {
       @copies_of(sample) <= sample.copies_in(arrived)
@@ -123,8 +124,8 @@ pub spec fn Tile.holds_nothing_new(self, before: Tile) -> Bool {
 // Accepts a sample if the evidence supports it, and otherwise holds it.
 pub inline fn Tile.offer(edit self, sample: Checked, evidence: Evidence, kernel: Kernel) {
   require @area().has(sample.x.pixel, sample.y.pixel), kernel.reach == @canvas.reach
-  proved require @is_sampling()
-    or (@stage is :waiting and @accepted_with(sample) >= @quality.max_samples)
+  proved require @is_open()
+    or (@stage is :closed and @accepted_with(sample) >= @quality.max_samples)
   require @area().right <= evidence.width, @area().bottom <= evidence.height
 
   // **Counted once.**
@@ -189,16 +190,16 @@ pub fn Tile.settle_for_minimum(edit self) {
   @known_shortfall = none
 }
 
-// Returns what the tile still lacks. If that's nothing, it stops taking samples.
+// Returns what the tile still lacks. If that's nothing, it closes.
 pub fn Tile.review(edit self) -> Shortfall? {
-  require @is_sampling()
+  require @is_open()
 
   claim (result is none) == @is_settled()
-  claim (result is none) == not @is_sampling()
+  claim (result is none) == not @is_open()
 
   proof settled_by_pixel(self)
   if @known_shortfall is none { @known_shortfall = @shortfall() }
-  if @known_shortfall is none { @stage = :waiting }
+  if @known_shortfall is none { @stage = :closed }
   @known_shortfall
 }
 
@@ -221,7 +222,7 @@ pub proof fn settled_by_pixel(tile: Tile) {
 // Drops the held samples that no sample in the `open` areas could be a witness for, and returns
 // how many those were.
 pub fn Tile.reject_hopeless(edit self, open: [Area]) -> Size {
-  require @stage is :waiting
+  require @stage is :closed
 
   claim @kept() + result == (old self).kept()
   claim every sample: Checked {
@@ -241,7 +242,7 @@ pub fn Tile.reject_hopeless(edit self, open: [Area]) -> Size {
 }
 
 pub fn Tile.finish(edit self, take colors: List<Color>) {
-  require @stage is :waiting, @held.size == 0
+  require @stage is :closed, @held.size == 0
   proved require is_picture_of(colors, @area())
 
   @stage = :finished(colors)

@@ -175,7 +175,7 @@ test "a deadline ends any render that has its minimum, with the picture that it 
     weigh_by_pixel: each(false, true),
   )
 
-  // Earlier reviews leave some tiles finished, and some waiting with samples that they hold.
+  // Earlier reviews leave some tiles finished, and some closed with samples that they hold.
   var film = Film.new(settings)
   fill(edit film, all_tiles(film))
   for _ in 0..rng.below(4) {

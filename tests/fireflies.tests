@@ -87,7 +87,7 @@ test "holding a sample unsettles a pixel that the last review found settled" {
   expect shortfalls(edit film).map(shortfall => shortfall.unsettled_pixels) == [2]
 }
 
-// Two tiles, of which the first has left the list, and holds a sample of 100 beside the second.
+// Two tiles, of which the first has closed, and holds a sample of 100 beside the second.
 fn highlight_at_edge() -> Film {
   var film = Film.new(small(4, 1, max_samples: 2))
   fill(edit film, [0])

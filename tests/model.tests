@@ -142,7 +142,7 @@ fn Model.review(edit self) {
   }
 }
 
-// Whether a sample's pixel, or one of the eight around it, is in a tile on the work list.
+// Whether a sample's pixel, or one of the eight around it, is in an open tile.
 fn Model.is_by_open_pixel(self, sample: Sample) -> Bool {
   @pixels().any(((x, y)) => {
     (x - whole(sample.x)).abs() <= 1
@@ -151,7 +151,7 @@ fn Model.is_by_open_pixel(self, sample: Sample) -> Bool {
   })
 }
 
-// No point of a tile that takes samples or holds one is within the radius of any of this tile's
+// No point of a tile that's open or holds a sample is within the radius of any of this tile's
 // pixel centers.
 fn Model.is_finished(self, tile: Int) -> Bool {
   holding = @samples(:held).map(sample => @tile_of(sample))

@@ -15,10 +15,10 @@ inline fn Film.receive(edit self, sample: Sample) {
     identical(@tiles, old @tiles) and identical(@evidence, old @evidence)
   }
 
-  // A good sample is only turned away if its tile has left the work list.
+  // A good sample is only turned away if its tile has closed.
   claim (@rejected == old @rejected)
     == (sample.check(@grid.width, @grid.height) is :usable(good)
-      and @tiles[@grid.tile_at(good.x.pixel, good.y.pixel)].is_sampling())
+      and @tiles[@grid.tile_at(good.x.pixel, good.y.pixel)].is_open())
 
   claim @received == old @received + 1
   claim @rejected.invalid == old @rejected.invalid + Int(not sample.is_valid())
@@ -31,7 +31,7 @@ inline fn Film.receive(edit self, sample: Sample) {
     :outside => @rejected.outside += 1
     :usable(checked) => {
       index = @grid.tile_at(checked.x.pixel, checked.y.pixel)
-      if @tiles[index].is_sampling() {
+      if @tiles[index].is_open() {
         is_news = @evidence.record(checked)
         @tiles[index].offer(checked, @evidence, @kernel)
         proof taking_loses_nothing(old self, @tiles, @evidence, checked, index)

@@ -7,25 +7,25 @@ fn Film.find_work(edit self) -> List<Work> {
   claim lists_no_tile_twice(result)
   claim every index, tile in @tiles { tile.is_finished() == (old @tiles)[index].is_finished() }
   claim every index, tile in @tiles {
-    is_listed(result, index) == tile.is_sampling() and tile.is_sampling() != tile.is_settled()
+    is_listed(result, index) == tile.is_open() and tile.is_open() != tile.is_settled()
   }
 
-  claim every index, tile in old @tiles { @tiles[index].is_sampling() or tile.is_settled() }
+  claim every index, tile in old @tiles { @tiles[index].is_open() or tile.is_settled() }
 
   var work = List<Work>()
   for index in 0..@tiles.size {
     invariant every item in work {
-      item.tile < index and item.describes(@tiles) and @tiles[item.tile].is_sampling()
+      item.tile < index and item.describes(@tiles) and @tiles[item.tile].is_open()
     }
 
     invariant lists_no_tile_twice(work)
-    invariant every at in 0..index { is_listed(work, at) == @tiles[at].is_sampling() }
-    invariant every at in 0..index { @tiles[at].is_sampling() != @tiles[at].is_settled() }
+    invariant every at in 0..index { is_listed(work, at) == @tiles[at].is_open() }
+    invariant every at in 0..index { @tiles[at].is_open() != @tiles[at].is_settled() }
     invariant every at, tile in old @tiles {
-      if at >= index and tile.is_sampling() { identical(@tiles[at], tile) }
+      if at >= index and tile.is_open() { identical(@tiles[at], tile) }
     }
 
-    if @tiles[index].is_sampling() and @review_tile(index) is some(shortfall) {
+    if @tiles[index].is_open() and @review_tile(index) is some(shortfall) {
       work.push(Work { tile: index, area: @tiles[index].area(), shortfall })
     }
   }
@@ -37,10 +37,10 @@ fn Film.find_work(edit self) -> List<Work> {
 // Returns what a tile still lacks. If that's nothing, it closes the tile, and rejects the samples
 // in and around it that no witness can reach any more.
 fn Film.review_tile(edit self, index: Size) -> Shortfall? {
-  require index < @tiles.size, @tiles[index].is_sampling()
+  require index < @tiles.size, @tiles[index].is_open()
 
   claim identical(@evidence, old @evidence)
-  claim (result is not none) == @tiles[index].is_sampling()
+  claim (result is not none) == @tiles[index].is_open()
   claim if result is not none {
     identical(result, @tiles[index].shortfall()) and not @tiles[index].is_settled()
   }
@@ -52,7 +52,7 @@ fn Film.review_tile(edit self, index: Size) -> Shortfall? {
 
   claim every at, tile in old @tiles {
     at == index
-      or if tile.is_sampling() { identical(@tiles[at], tile) } else { not @tiles[at].is_sampling() }
+      or if tile.is_open() { identical(@tiles[at], tile) } else { not @tiles[at].is_open() }
   }
 
   if @tiles[index].review() is some(shortfall) { return shortfall }
@@ -83,7 +83,7 @@ fn reject_around(edit tiles: [Tile], grid: Grid, area: Area) -> Int {
     invariant every at, tile in tiles { has_only_lost_hopeless(tile, (old tiles)[at], old tiles) }
     invariant every done in around[..step] { is_hopeful(tiles[done], old tiles) }
 
-    if tiles[near].is_sampling() or tiles[near].held.size == 0 { continue }
+    if tiles[near].is_open() or tiles[near].held.size == 0 { continue }
     prove every sample: Checked {
       can_get_witness(tiles, sample) == can_get_witness(old tiles, sample)
     }
@@ -95,7 +95,7 @@ fn reject_around(edit tiles: [Tile], grid: Grid, area: Area) -> Int {
   rejected
 }
 
-// The areas of the tiles that touch an area and still take samples.
+// The areas of the open tiles that touch an area.
 fn open_areas_around(area: Area, grid: Grid, tiles: [Tile]) -> List<Area> {
   proved require are_laid_out(tiles, grid)
 
@@ -105,16 +105,16 @@ fn open_areas_around(area: Area, grid: Grid, tiles: [Tile]) -> List<Area> {
     }
   }
 
-  grid.tiles_near(area, 1).filter(near => tiles[near].is_sampling()).map(near => tiles[near].area())
+  grid.tiles_near(area, 1).filter(near => tiles[near].is_open()).map(near => tiles[near].area())
 }
 
 fn Film.finish_tiles(edit self) -> List<Size> {
   claim lists_newly_finished(result, old @tiles, @tiles)
   claim every tile in @tiles { tile.is_finished() or @can_still_light(tile.area()) }
   claim every index, tile in old @tiles {
-    @tiles[index].is_sampling() == tile.is_sampling()
+    @tiles[index].is_open() == tile.is_open()
       and identical(@tiles[index].pixels, tile.pixels)
-      and if tile.is_sampling() { identical(@tiles[index], tile) }
+      and if tile.is_open() { identical(@tiles[index], tile) }
   }
 
   claim if every tile in old @tiles { not tile.can_gain_light() } {
@@ -149,7 +149,7 @@ fn Film.finish_if_ready(edit self, index: Size) -> Bool {
   spec before = (old @tiles)[index]
   claim result == (not before.is_finished() and not (old self).can_still_light(before.area()))
   claim if result {
-    @tiles[index].is_finished() and before.stage is :waiting
+    @tiles[index].is_finished() and before.stage is :closed
   } else {
     identical(self, old self)
   }
@@ -157,7 +157,7 @@ fn Film.finish_if_ready(edit self, index: Size) -> Bool {
   claim every at, tile in old @tiles { at == index or identical(@tiles[at], tile) }
   claim every area: Area { @can_still_light(area) == (old self).can_still_light(area) }
 
-  if @tiles[index].stage is not :waiting { return false }
+  if @tiles[index].stage is not :closed { return false }
   area = @tiles[index].area()
   if @grid.tiles_near(area, @kernel.reach).any(near => @tiles[near].can_gain_light()) {
     return false

@@ -2,11 +2,11 @@
 
 part of film
 
-// A tile that had stopped sampling hasn't started again, and has gained no light unless it held a
-// sample. A finished one hasn't changed at all.
+// A tile that had closed hasn't opened again, and has gained no light unless it held a sample. A
+// finished one hasn't changed at all.
 spec fn keeps_progress(before: [Tile], after: [Tile]) -> Bool {
   after.size == before.size and every index, tile in before {
-    (tile.is_sampling() or not after[index].is_sampling())
+    (tile.is_open() or not after[index].is_open())
       and (tile.can_gain_light()
         or (not after[index].can_gain_light() and identical(after[index].canvas, tile.canvas)))
       and (not tile.is_finished() or identical(after[index], tile))
@@ -17,12 +17,12 @@ spec fn Film.holds_only_doubted(self) -> Bool {
   every tile in @tiles { tile.holds_only_doubted(@evidence) }
 }
 
-// The sample's pixel, or one of the eight around it, is in a tile that still takes samples.
+// The sample's pixel, or one of the eight around it, is in an open tile.
 spec fn can_get_witness(tiles: [Tile], sample: Checked) -> Bool {
   opaque
 
   any tile in tiles {
-    tile.is_sampling() and tile.area().has_any_around(sample.x.pixel, sample.y.pixel)
+    tile.is_open() and tile.area().has_any_around(sample.x.pixel, sample.y.pixel)
   }
 }
 
@@ -45,7 +45,7 @@ spec fn Film.keeps_all_believed(self) -> Bool {
   }
 }
 
-// The samples that are valid, are inside the picture and fall in a tile that's still sampling.
+// The samples that are valid, are inside the picture and fall in an open tile.
 spec fn Film.admitted(self, batch: [Sample]) -> [Checked] {
   last = batch.last() else return []
   @admitted(batch[..batch.size - 1]) + @admitted_of(last)
@@ -53,7 +53,7 @@ spec fn Film.admitted(self, batch: [Sample]) -> [Checked] {
 
 spec fn Film.admitted_of(self, sample: Sample) -> [Checked] {
   :usable(good) = sample.check(@grid.width, @grid.height) else return []
-  if @tiles[@grid.tile_at(good.x.pixel, good.y.pixel)].is_sampling() { [good] } else { [] }
+  if @tiles[@grid.tile_at(good.x.pixel, good.y.pixel)].is_open() { [good] } else { [] }
 }
 
 // Every method keeps this true. It's also so from the start if the caller set the two to be equal.

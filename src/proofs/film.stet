@@ -5,13 +5,11 @@ part of film
 
 // The tile has one more copy of the sample if that fell in it, and otherwise the same samples.
 spec fn has_taken(tile: Tile, before: Tile, sample: Checked) -> Bool {
-  tile.area() == before.area()
-    and tile.is_sampling() == before.is_sampling()
-    and every other: Checked {
-      tile.copies_of(other)
-        == before.copies_of(other)
-          + Int(identical(other, sample) and tile.area().has(sample.x.pixel, sample.y.pixel))
-    }
+  tile.area() == before.area() and tile.is_open() == before.is_open() and every other: Checked {
+    tile.copies_of(other)
+      == before.copies_of(other)
+        + Int(identical(other, sample) and tile.area().has(sample.x.pixel, sample.y.pixel))
+  }
 }
 
 proof fn still_accounts_for(tile: Tile, before: Tile, seen: [Checked], sample: Checked) {
@@ -29,7 +27,7 @@ proof fn taking_loses_nothing(
   index: Size,
 ) {
   require index < film.tiles.size, film.tiles[index].area().has(sample.x.pixel, sample.y.pixel)
-  require tiles.size == film.tiles.size, film.tiles[index].is_sampling()
+  require tiles.size == film.tiles.size, film.tiles[index].is_open()
   require has_taken(tiles[index], film.tiles[index], sample)
   require every at, tile in tiles { at == index or identical(tile, film.tiles[at]) }
   require identical(evidence.seen, film.evidence.seen + [sample])
@@ -94,7 +92,7 @@ spec fn has_only_lost_hopeless(tile: Tile, before: Tile, tiles: [Tile]) -> Bool 
     and identical(tile.pixels, before.pixels)
     and identical(tile.quality, before.quality)
     and identical(tile.stage, before.stage)
-    and (before.stage is :waiting or identical(tile, before))
+    and (before.stage is :closed or identical(tile, before))
     and tile.held.size <= before.held.size
     and tile.holds_nothing_new(before)
     and every sample: Checked {
@@ -112,7 +110,7 @@ proof fn closing_loses_only_the_hopeless(film: Film, closed: [Tile], after: [Til
 
   spec area = film.tiles[index].area()
 
-  require film.tiles[index].is_sampling(), not closed[index].is_sampling()
+  require film.tiles[index].is_open(), not closed[index].is_open()
   require identical(closed[index].canvas, film.tiles[index].canvas),
     identical(closed[index].held, film.tiles[index].held)
   require every at, tile in closed { at == index or identical(tile, film.tiles[at]) }
@@ -151,7 +149,7 @@ proof fn closing_loses_only_the_hopeless(film: Film, closed: [Tile], after: [Til
 }
 
 proof fn holds_nothing_once_all_are_closed(film: Film) {
-  spec are_all_closed = every tile in film.tiles { not tile.is_sampling() }
+  spec are_all_closed = every tile in film.tiles { not tile.is_open() }
   claim if are_all_closed {
     every tile in film.tiles { not tile.can_gain_light() }
   } by {
