@@ -128,10 +128,10 @@ pub type Film {
     }
   }
   // **No lone fireflies.** Each sample in the picture has its witnesses, if it needs any.
-  claim every tile in @tiles { tile.shows_only_believed(@evidence) }
+  claim every tile in @tiles { tile.shows_only_corroborated(@evidence) }
   // **No lone fireflies.** Between calls, none that has its witnesses is still held.
   claim every method {
-    if (old self).holds_only_doubted() { @holds_only_doubted() }
+    if (old self).holds_only_uncorroborated() { @holds_only_uncorroborated() }
   }
   // **No early rejection.** A sample is kept for as long as a witness could arrive,
   claim every sample: Checked {
@@ -139,7 +139,9 @@ pub type Film {
   }
   // and for good once it has its witnesses.
   claim every method {
-    if (old self).holds_only_doubted() and (old self).keeps_all_believed() { @keeps_all_believed() }
+    if (old self).holds_only_uncorroborated() and (old self).keeps_all_corroborated() {
+      @keeps_all_corroborated()
+    }
   }
   // No sample is held any longer than a witness could arrive.
   claim every tile in @tiles { is_hopeful(tile, @tiles) }
@@ -169,7 +171,7 @@ pub type Film {
 export fn Film.new(settings: Settings) -> Film {
   claim result.received == 0 and identical(result.quality, settings.quality)
   claim every tile in result.tiles { tile.is_open() }
-  claim result.holds_only_doubted() and result.keeps_all_believed()
+  claim result.holds_only_uncorroborated() and result.keeps_all_corroborated()
   claim result.evidence.seen.is_empty()
   claim identical(result.evidence.rule, settings.outliers)
   claim result.grid.width == settings.width and result.grid.height == settings.height
@@ -368,11 +370,12 @@ export fn Film.preview(self) -> List<Color> {
 
 // **No early rejection.** Which samples are in the picture depends only on which `add` let in, and
 // not on when the reviews came. A new film meets this `require`, and every method keeps it true.
-pub proof fn shows_just_the_believed(film: Film, sample: Checked) {
-  require film.holds_only_doubted(), film.keeps_all_believed()
+pub proof fn shows_just_the_corroborated(film: Film, sample: Checked) {
+  require film.holds_only_uncorroborated(), film.keeps_all_corroborated()
 
   claim every tile in film.tiles {
-    is_shown = tile.area().has(sample.x.pixel, sample.y.pixel) and film.evidence.believes(sample)
+    is_shown =
+      tile.area().has(sample.x.pixel, sample.y.pixel) and film.evidence.corroborates(sample)
     sample.copies_in(tile.canvas.samples)
       == if is_shown { sample.copies_in(film.evidence.seen) } else { 0 }
   }

@@ -1,4 +1,5 @@
-// Decides whether a bright sample is a lone firefly or part of something real.
+// Decides whether a bright sample is a lone firefly or part of something real. A sample is
+// corroborated once it has its witnesses, or from the start if it's too dim to need any.
 //
 // Evidence only ever grows, so the answer doesn't depend on the order in which samples arrive.
 
@@ -19,21 +20,22 @@ pub data Outliers { threshold: F64, ratio: F64, witnesses: WitnessCount }
     ratio >= 1.0 and ratio.is_finite(), "ratio must be finite and at least 1"
 
 // The rule itself, for a sample that's one of `seen`, and so is counted along with its witnesses.
-pub spec fn Outliers.believes(self, sample: Checked, seen: [Checked]) -> Bool {
+pub spec fn Outliers.corroborates(self, sample: Checked, seen: [Checked]) -> Bool {
   level = F64(sample.color.brightness())
-  level <= @threshold or @backers(seen, sample.x.pixel, sample.y.pixel, level) > @witnesses
+  level <= @threshold
+    or @count_bright_enough(seen, sample.x.pixel, sample.y.pixel, level) > @witnesses
 }
 
-// How many samples in and around a pixel are bright enough to corroborate one at this level.
-pub spec fn Outliers.backers(self, seen: [Checked], x: Int, y: Int, level: F64) -> Int {
-  seen.count(other => is_around(other, x, y) and @backs(other.color.brightness(), level))
+// How many samples in and around a pixel are bright enough to be witnesses at this level.
+pub spec fn Outliers.count_bright_enough(self, seen: [Checked], x: Int, y: Int, level: F64) -> Int {
+  seen.count(other => is_around(other, x, y) and @is_bright_enough(other.color.brightness(), level))
 }
 
 pub spec fn is_around(sample: Checked, x: Int, y: Int) -> Bool {
   x - 1 <= sample.x.pixel <= x + 1 and y - 1 <= sample.y.pixel <= y + 1
 }
 
-spec fn Outliers.backs(self, brightness: F32, level: F64) -> Bool {
+spec fn Outliers.is_bright_enough(self, brightness: F32, level: F64) -> Bool {
   level <= F64(brightness) * @ratio
 }
 
@@ -52,10 +54,12 @@ pub type Evidence {
     every x in 0..@width { @rule.sums_up(@peaks.at(x, y), @seen, x, y) }
   }
 
-pub spec fn Evidence.believes(self, sample: Checked) -> Bool {
+// The rule, applied to every sample so far. Only claims can ask this, since only proofs keep
+// `seen`.
+pub spec fn Evidence.corroborates(self, sample: Checked) -> Bool {
   opaque
 
-  @rule.believes(sample, @seen)
+  @rule.corroborates(sample, @seen)
 }
 
 pub fn Evidence.new(width: Side, height: Side, rule: Outliers) -> Evidence {
@@ -66,17 +70,17 @@ pub fn Evidence.new(width: Side, height: Side, rule: Outliers) -> Evidence {
 pub inline fn Evidence.record(edit self, sample: Checked) -> Bool {
   claim identical(@seen, old @seen + [sample])
   claim every other: Checked {
-    if (old self).believes(other) { @believes(other) }
+    if (old self).corroborates(other) { @corroborates(other) }
   }
 
   claim every other: Checked {
     is_around(sample, other.x.pixel, other.y.pixel)
-      or @believes(other) == (old self).believes(other)
+      or @corroborates(other) == (old self).corroborates(other)
   }
 
   claim result or every other: Checked {
-    if other.x.pixel < @width and other.y.pixel < @height and @believes(other) {
-      (old self).believes(other)
+    if other.x.pixel < @width and other.y.pixel < @height and @corroborates(other) {
+      (old self).corroborates(other)
     }
   }
 
@@ -91,12 +95,12 @@ pub inline fn Evidence.record(edit self, sample: Checked) -> Bool {
   }
 
   prove every other: Checked {
-    if not is_news and other.x.pixel < @width and other.y.pixel < @height and @believes(other) {
-      before.believes(other)
+    if not is_news and other.x.pixel < @width and other.y.pixel < @height and @corroborates(other) {
+      before.corroborates(other)
     }
   } by {
-    prove @supports(other)
-    prove before.supports(other)
+    prove @corroborates_by_peaks(other)
+    prove before.corroborates_by_peaks(other)
   }
 
   is_news
@@ -124,12 +128,13 @@ inline fn raise_around(edit peaks: Peaks, sample: Checked, rule: Outliers) -> Bo
   is_news
 }
 
-// Whether a sample that has been recorded may go into the picture.
-pub inline fn Evidence.supports(self, sample: Checked) -> Bool {
+// Whether a sample that has been recorded may go into the picture. This is how running code gets
+// the answer of `corroborates`: it reads one peak, and is proved to agree.
+pub inline fn Evidence.corroborates_by_peaks(self, sample: Checked) -> Bool {
   require sample.x.pixel < @width, sample.y.pixel < @height
 
   // **No lone fireflies.**
-  claim result == @believes(sample)
+  claim result == @corroborates(sample)
 
   brightness = F64(sample.color.brightness())
   brightness <= @rule.threshold

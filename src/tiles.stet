@@ -105,23 +105,23 @@ pub spec fn Tile.accounts_for(self, arrived: [Checked]) -> Bool {
   }
 }
 
-pub spec fn Tile.shows_only_believed(self, evidence: Evidence) -> Bool {
-  every sample in @canvas.samples { evidence.believes(sample) }
+pub spec fn Tile.shows_only_corroborated(self, evidence: Evidence) -> Bool {
+  every sample in @canvas.samples { evidence.corroborates(sample) }
 }
 
-pub spec fn Tile.holds_only_doubted(self, evidence: Evidence) -> Bool {
-  every sample in @held.samples { not evidence.believes(sample) }
+pub spec fn Tile.holds_only_uncorroborated(self, evidence: Evidence) -> Bool {
+  every sample in @held.samples { not evidence.corroborates(sample) }
 }
 
 pub spec fn Tile.is_released_at(self, x: Int, y: Int, evidence: Evidence) -> Bool {
-  every sample in @held.samples { not (sample.is_in(x, y) and evidence.believes(sample)) }
+  every sample in @held.samples { not (sample.is_in(x, y) and evidence.corroborates(sample)) }
 }
 
 pub spec fn Tile.holds_nothing_new(self, before: Tile) -> Bool {
   @held.has_nothing_new(before.held)
 }
 
-// Accepts a sample if the evidence supports it, and otherwise holds it.
+// Accepts a sample if the evidence corroborates it, and otherwise holds it.
 pub inline fn Tile.offer(edit self, sample: Checked, evidence: Evidence, kernel: Kernel) {
   require @area().has(sample.x.pixel, sample.y.pixel), kernel.reach == @canvas.reach
   proved require @is_open()
@@ -135,14 +135,14 @@ pub inline fn Tile.offer(edit self, sample: Checked, evidence: Evidence, kernel:
   }
 
   // **No lone fireflies.**
-  claim if evidence.supports(sample) {
+  claim if evidence.corroborates_by_peaks(sample) {
     identical(@held, old @held) and identical(@canvas.samples, (old @canvas).samples + [sample])
   } else {
     identical(@canvas, old @canvas) and identical(@held.samples, (old @held).samples + [sample])
   }
 
   @known_shortfall = none
-  if evidence.supports(sample) {
+  if evidence.corroborates_by_peaks(sample) {
     proof numbers_each_pixel_once(@area(), sample.x.pixel, sample.y.pixel)
     @canvas.spread(sample, kernel)
     @pixels[@canvas.area.index_of(sample.x.pixel, sample.y.pixel)].add(sample)
@@ -151,7 +151,7 @@ pub inline fn Tile.offer(edit self, sample: Checked, evidence: Evidence, kernel:
   }
 }
 
-// Accepts those of a pixel's held samples that the evidence now supports.
+// Accepts those of a pixel's held samples that the evidence now corroborates.
 pub fn Tile.release(edit self, x: Int, y: Int, evidence: Evidence, kernel: Kernel) {
   require @area().right <= evidence.width, @area().bottom <= evidence.height
   require kernel.reach == @canvas.reach
@@ -164,10 +164,10 @@ pub fn Tile.release(edit self, x: Int, y: Int, evidence: Evidence, kernel: Kerne
   claim (old self).can_gain_light() or identical(self, old self)
 
   // **No lone fireflies.**
-  claim if (old self).shows_only_believed(evidence) { @shows_only_believed(evidence) }
+  claim if (old self).shows_only_corroborated(evidence) { @shows_only_corroborated(evidence) }
   claim @is_released_at(x, y, evidence) and @holds_nothing_new(old self)
 
-  if not @held.at(x, y).any(sample => evidence.supports(sample)) { return }
+  if not @held.at(x, y).any(sample => evidence.corroborates_by_peaks(sample)) { return }
 
   @known_shortfall = none
   removed = @held.remove_at(x, y)

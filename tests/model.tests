@@ -57,7 +57,7 @@ fn Model.first_fate(self, sample: Sample) -> Fate {
   if @closed.has(@tile_of(sample)) { :late } else { :held }
 }
 
-fn Model.is_believed(self, index: Int) -> Bool {
+fn Model.is_corroborated(self, index: Int) -> Bool {
   rule = @settings.outliers
   sample = @entries[index].sample
   if brightest(sample) <= rule.threshold { return true }
@@ -76,7 +76,9 @@ fn Model.is_believed(self, index: Int) -> Bool {
 fn Model.add(edit self, batch: [Sample]) {
   for sample in batch { @entries.push(Entry { sample, fate: @first_fate(sample) }) }
   for index in 0..@entries.size {
-    if @entries[index].fate == :held and @is_believed(index) { @entries[index].fate = :accepted }
+    if @entries[index].fate == :held and @is_corroborated(index) {
+      @entries[index].fate = :accepted
+    }
   }
 }
 

@@ -45,8 +45,8 @@ inline fn Film.receive(edit self, sample: Sample) {
 
 // A sample can corroborate one in the next pixel, which may be in another tile.
 fn Film.release_around(edit self, witness: Checked) {
-  claim if (old self).is_released_except_around(witness) { @holds_only_doubted() }
-  claim if (old self).keeps_all_believed() { @keeps_all_believed() }
+  claim if (old self).is_released_except_around(witness) { @holds_only_uncorroborated() }
+  claim if (old self).keeps_all_corroborated() { @keeps_all_corroborated() }
 
   for y in max(witness.y.pixel - 1, 0)..min(witness.y.pixel + 2, @grid.height) {
     for x in max(witness.x.pixel - 1, 0)..min(witness.x.pixel + 2, @grid.width) {
@@ -58,8 +58,8 @@ fn Film.release_around(edit self, witness: Checked) {
       }
 
       invariant every index, tile in old @tiles { @tiles[index].only_changed_by_accepting(tile) }
-      invariant if (old self).holds_only_doubted() { @holds_only_doubted() }
-      invariant if (old self).keeps_all_believed() { @keeps_all_believed() }
+      invariant if (old self).holds_only_uncorroborated() { @holds_only_uncorroborated() }
+      invariant if (old self).keeps_all_corroborated() { @keeps_all_corroborated() }
 
       @release_at(x, y)
     }
@@ -71,7 +71,7 @@ fn Film.release_around(edit self, witness: Checked) {
 fn Film.release_at(edit self, x: Coordinate, y: Coordinate) {
   require x < @grid.width, y < @grid.height
 
-  claim if (old self).keeps_all_believed() { @keeps_all_believed() }
+  claim if (old self).keeps_all_corroborated() { @keeps_all_corroborated() }
   claim @is_released_at(x, y)
   claim every v in 0..@grid.height {
     every u in 0..@grid.width {

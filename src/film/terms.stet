@@ -13,8 +13,8 @@ spec fn keeps_progress(before: [Tile], after: [Tile]) -> Bool {
   }
 }
 
-spec fn Film.holds_only_doubted(self) -> Bool {
-  every tile in @tiles { tile.holds_only_doubted(@evidence) }
+spec fn Film.holds_only_uncorroborated(self) -> Bool {
+  every tile in @tiles { tile.holds_only_uncorroborated(@evidence) }
 }
 
 // The sample's pixel, or one of the eight around it, is in an open tile.
@@ -39,9 +39,9 @@ spec fn Film.keeps(self, sample: Checked) -> Bool {
   }
 }
 
-spec fn Film.keeps_all_believed(self) -> Bool {
+spec fn Film.keeps_all_corroborated(self) -> Bool {
   every sample: Checked {
-    if @evidence.believes(sample) { @keeps(sample) }
+    if @evidence.corroborates(sample) { @keeps(sample) }
   }
 }
 

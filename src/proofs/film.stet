@@ -80,7 +80,7 @@ proof fn released_everywhere(film: Film) {
       sample.x.pixel < film.grid.width
         and sample.y.pixel < film.grid.height
         and if film.is_released_at(sample.x.pixel, sample.y.pixel) {
-          not film.evidence.believes(sample)
+          not film.evidence.corroborates(sample)
         }
     }
   }
@@ -124,7 +124,7 @@ proof fn closing_loses_only_the_hopeless(film: Film, closed: [Tile], after: [Til
   claim every at, tile in after {
     every sample: Checked {
       if can_get_witness(after, sample)
-          or (film.holds_only_doubted() and film.evidence.believes(sample)) {
+          or (film.holds_only_uncorroborated() and film.evidence.corroborates(sample)) {
         tile.copies_of(sample) == film.tiles[at].copies_of(sample)
       }
     }

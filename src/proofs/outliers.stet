@@ -2,7 +2,7 @@
 
 part of outliers
 
-// A pixel's nth highest peak backs a level just if at least n of the samples around it do.
+// A pixel's nth highest peak is bright enough for a level just if n of the samples around it are.
 spec fn Outliers.sums_up(self, rising: [F32], seen: [Checked], x: Int, y: Int) -> Bool {
   opaque
 
@@ -11,7 +11,8 @@ spec fn Outliers.sums_up(self, rising: [F32], seen: [Checked], x: Int, y: Int) -
   is_rising(rising) and every level: F64 {
     if level > @threshold {
       every at, peak in rising {
-        @backs(peak, level) == (@backers(seen, x, y, level) >= rising.size - at)
+        @is_bright_enough(peak, level)
+          == (@count_bright_enough(seen, x, y, level) >= rising.size - at)
       }
     }
   }
@@ -44,9 +45,9 @@ spec fn Outliers.sees_no_news(self, before: Peaks, after: Peaks) -> Bool {
   }
 }
 
-proof fn brighter_backs_too(rule: Outliers, dim: F32, bright: F32, level: F64) {
-  claim if 0.0 <= dim <= bright <= F32.max_value() and rule.backs(dim, level) {
-    rule.backs(bright, level)
+proof fn brighter_is_enough_too(rule: Outliers, dim: F32, bright: F32, level: F64) {
+  claim if 0.0 <= dim <= bright <= F32.max_value() and rule.is_bright_enough(dim, level) {
+    rule.is_bright_enough(bright, level)
   }
 }
 
@@ -73,16 +74,21 @@ proof fn still_sums_up(
   prove every level: F64 {
     if level > rule.threshold {
       every at, peak in after {
-        rule.backs(peak, level) == (rule.backers(seen + [sample], x, y, level) >= after.size - at)
+        rule.is_bright_enough(peak, level)
+          == (rule.count_bright_enough(seen + [sample], x, y, level) >= after.size - at)
       }
     }
   } by {
     prove every peak in before {
-      (if peak <= brightness and rule.backs(peak, level) { rule.backs(brightness, level) })
-        and (if brightness <= peak and rule.backs(brightness, level) { rule.backs(peak, level) })
+      (if peak <= brightness and rule.is_bright_enough(peak, level) {
+        rule.is_bright_enough(brightness, level)
+      })
+        and (if brightness <= peak and rule.is_bright_enough(brightness, level) {
+          rule.is_bright_enough(peak, level)
+        })
     } by {
-      brighter_backs_too(rule, peak, brightness, level)
-      brighter_backs_too(rule, brightness, peak, level)
+      brighter_is_enough_too(rule, peak, brightness, level)
+      brighter_is_enough_too(rule, brightness, peak, level)
     }
   }
 }
