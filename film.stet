@@ -13,7 +13,7 @@ import ./src/canvas { Blend, is_picture_of }
 import ./src/drafts { Draft, Refusal }
 import ./src/filters { Filter, Kernel, Radius }
 import ./src/grid { Area, Coordinate, Grid, Side }
-import ./src/held { is_beside }
+import ./src/held { is_around_any }
 import ./src/noise { Quality, Shortfall }
 import ./src/outliers { Evidence, Outliers, is_around }
 import ./src/reports { TileReport, report_on }
@@ -105,7 +105,7 @@ pub type Film {
   claim every index, tile in @tiles {
     tile.canvas.area == @grid.area(index)
       and tile.canvas.reach == @kernel.reach
-      and tile.canvas.is_by_pixel == @weigh_by_pixel
+      and tile.canvas.weigh_by_pixel == @weigh_by_pixel
   }
   // A tile keeps the maximum that it closed with.
   claim every tile in @tiles {

@@ -47,7 +47,7 @@ pub type Canvas {
   pub readonly area: Area,
   pub readonly reach: Reach,
   // Whether each pixel has its own patch. If so, the patches are row by row too.
-  pub readonly is_by_pixel: Bool,
+  pub readonly weigh_by_pixel: Bool,
   pub readonly sample_count: Size = 0,
   sums: List<Sums>,
   // Every sample that has been spread.
@@ -59,7 +59,7 @@ pub type Canvas {
     @sample_count > old @sample_count or identical(self, old self)
   }
   claim @sums.size
-    == if @is_by_pixel {
+    == if @weigh_by_pixel {
       @area.pixel_count() * pixel_patch_size(@reach)
     } else {
       patch_size(@area, @reach)
@@ -67,19 +67,19 @@ pub type Canvas {
   // **No contamination.**
   claim every pixel in @sums { fits_canvas(pixel) }
 
-pub fn Canvas.new(area: Area, reach: Reach, is_by_pixel: Bool) -> Canvas {
-  sums: List<Sums> = if is_by_pixel {
+pub fn Canvas.new(area: Area, reach: Reach, weigh_by_pixel: Bool) -> Canvas {
+  sums: List<Sums> = if weigh_by_pixel {
     // `filled` would leave a list this long unwritten, and its page faults double the time to add.
     List.filled_by(area.pixel_count() * pixel_patch_size(reach), _ => [0.0; 4])
   } else {
     List.filled(patch_size(area, reach), [0.0; 4])
   }
 
-  Canvas { area, reach, is_by_pixel, sums }
+  Canvas { area, reach, weigh_by_pixel, sums }
 }
 
 fn Canvas.stride(self) -> Int {
-  (if @is_by_pixel { 1 } else { @area.width() }) + 2 * @reach
+  (if @weigh_by_pixel { 1 } else { @area.width() }) + 2 * @reach
 }
 
 // Where the square of sums that a sample in this pixel lights begins.
@@ -87,9 +87,9 @@ inline fn Canvas.corner(self, x: Coordinate, y: Coordinate) -> Size {
   require @area.has(x, y)
 
   claim result + 2 * @reach * @stride() + 2 * @reach < @sums.size
-  claim if @is_by_pixel { result + pixel_patch_size(@reach) <= @sums.size }
+  claim if @weigh_by_pixel { result + pixel_patch_size(@reach) <= @sums.size }
 
-  if @is_by_pixel { return @area.index_of(x, y) * pixel_patch_size(@reach) }
+  if @weigh_by_pixel { return @area.index_of(x, y) * pixel_patch_size(@reach) }
   (y - @area.top) * @stride() + x - @area.left
 }
 
@@ -173,7 +173,7 @@ pub fn Blend.add(edit self, canvas: Canvas, kernel: Kernel) {
   require kernel.reach == canvas.reach
 
   (area, reach) = (canvas.area, canvas.reach)
-  if not canvas.is_by_pixel {
+  if not canvas.weigh_by_pixel {
     @add_patch(canvas.sums, area, kernel)
     return
   }

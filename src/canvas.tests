@@ -7,10 +7,10 @@ fn picture(
   height: Side,
   kernel: Kernel,
   batch: [Checked],
-  is_by_pixel: Bool,
+  weigh_by_pixel: Bool,
 ) -> List<Color> {
   area = Area { left: 0, top: 0, right: width, bottom: height }
-  var canvas = Canvas.new(area, kernel.reach, is_by_pixel), blend = Blend.new(area)
+  var canvas = Canvas.new(area, kernel.reach, weigh_by_pixel), blend = Blend.new(area)
   for sample in batch { canvas.spread(sample, kernel) }
   blend.add(canvas, kernel)
   blend.colors()

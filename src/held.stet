@@ -1,5 +1,5 @@
 // The bright samples that are waiting to be corroborated. They're kept by pixel, so that a new
-// witness only has to look at those beside it.
+// witness only has to look at those around it.
 
 import ./grid { Area }
 import ./samples { Checked }
@@ -63,13 +63,13 @@ pub fn Held.remove_at(edit self, x: Int, y: Int) -> List<Checked> {
 }
 
 // Drops each sample unless one of the areas has its pixel, or any of the eight around it.
-pub fn Held.keep_beside(edit self, areas: [Area]) {
+pub fn Held.keep_around(edit self, areas: [Area]) {
   claim every sample: Checked {
     sample.copies_in(@samples)
-      == if is_beside(areas, sample) { sample.copies_in(old @samples) } else { 0 }
+      == if is_around_any(areas, sample) { sample.copies_in(old @samples) } else { 0 }
   }
 
-  claim every sample in @samples { is_beside(areas, sample) }
+  claim every sample in @samples { is_around_any(areas, sample) }
   claim @has_nothing_new(old self) and @size <= old @size
 
   pixels = @by_pixel.keys()
@@ -80,12 +80,12 @@ pub fn Held.keep_beside(edit self, areas: [Area]) {
   for at, (x, y) in pixels {
     invariant @has_nothing_new(old self) and @size <= old @size
     invariant every sample in @samples {
-      is_beside(areas, sample) or pixels[at..].has((sample.x.pixel, sample.y.pixel))
+      is_around_any(areas, sample) or pixels[at..].has((sample.x.pixel, sample.y.pixel))
     }
 
     invariant every sample: Checked {
       sample.copies_in(@samples) <= sample.copies_in(old @samples)
-        and if is_beside(areas, sample) {
+        and if is_around_any(areas, sample) {
           sample.copies_in(@samples) == sample.copies_in(old @samples)
         }
     }
@@ -100,7 +100,8 @@ pub spec fn Held.has_nothing_new(self, before: Held) -> Bool {
   }
 }
 
-pub spec fn is_beside(areas: [Area], sample: Checked) -> Bool {
+// One of the areas has the sample's pixel, or any of the eight around it.
+pub spec fn is_around_any(areas: [Area], sample: Checked) -> Bool {
   any area in areas { area.has_any_around(sample.x.pixel, sample.y.pixel) }
 }
 

@@ -6,7 +6,7 @@
 part proofs/outliers
 
 import ./grid { Side }
-import ./peaks { Peaks, is_raised, is_rising }
+import ./peaks { Peaks, is_raised, are_ordered_peaks }
 import ./samples { Checked }
 
 // Each one costs 4 bytes for every pixel.
@@ -31,6 +31,7 @@ pub spec fn Outliers.count_bright_enough(self, seen: [Checked], x: Int, y: Int, 
   seen.count(other => is_around(other, x, y) and @is_bright_enough(other.color.brightness(), level))
 }
 
+// The sample is in the pixel, or in one of the eight around it.
 pub spec fn is_around(sample: Checked, x: Int, y: Int) -> Bool {
   x - 1 <= sample.x.pixel <= x + 1 and y - 1 <= sample.y.pixel <= y + 1
 }
@@ -108,7 +109,7 @@ pub inline fn Evidence.record(edit self, sample: Checked) -> Bool {
 
 inline fn raise_around(edit peaks: Peaks, sample: Checked, rule: Outliers) -> Bool {
   proved require every y in 0..peaks.height {
-    every x in 0..peaks.width { is_rising(peaks.at(x, y)) }
+    every x in 0..peaks.width { are_ordered_peaks(peaks.at(x, y)) }
   }
 
   claim is_raised_up_to(old peaks, sample, peaks, 0, peaks.height)

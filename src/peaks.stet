@@ -4,7 +4,7 @@ import ./grid { Coordinate, Side }
 
 pub type Depth = Int where 1 <= it <= 256
 
-// Each pixel has `depth` values, in rising order. They start at 0.
+// Each pixel has `depth` values, from lowest to highest. They start at 0.
 pub type Peaks {
   pub readonly width: Side,
   pub readonly height: Side,
@@ -22,7 +22,8 @@ pub spec fn Peaks.at(self, x: Int, y: Int) -> [F32] {
   if 0 <= x < @width and 0 <= y < @height { @values[start..start + @depth] } else { [] }
 }
 
-pub spec fn is_rising(peaks: [F32]) -> Bool {
+// Each is finite and not negative, and none is below the one before it. Some may be equal.
+pub spec fn are_ordered_peaks(peaks: [F32]) -> Bool {
   (every peak in peaks { 0.0 <= peak <= F32.max_value() }) and every j in 0..peaks.size {
     every i in 0..j { peaks[i] <= peaks[j] }
   }
@@ -64,7 +65,7 @@ pub inline fn Peaks.lowest(self, x: Coordinate, y: Coordinate) -> F32 {
 // Returns false if the value is too low to keep.
 pub inline fn Peaks.raise(edit self, x: Coordinate, y: Coordinate, value: F32) -> Bool {
   require x < @width, y < @height
-  proved require is_rising(@at(x, y)), value >= 0.0
+  proved require are_ordered_peaks(@at(x, y)), value >= 0.0
 
   claim is_raised((old self).at(x, y), value, @at(x, y))
   claim result or identical(self, old self)
@@ -80,22 +81,22 @@ pub inline fn Peaks.raise(edit self, x: Coordinate, y: Coordinate, value: F32) -
   true
 }
 
-fn replace_lowest(edit rising: [F32], value: F32) {
-  require not rising.is_empty()
-  proved require is_rising(rising), value > rising[0]
+fn replace_lowest(edit peaks: [F32], value: F32) {
+  require not peaks.is_empty()
+  proved require are_ordered_peaks(peaks), value > peaks[0]
 
-  claim is_raised(old rising, value, rising)
+  claim is_raised(old peaks, value, peaks)
 
   var at = 0
-  while at + 1 < rising.size and rising[at + 1] < value {
+  while at + 1 < peaks.size and peaks[at + 1] < value {
     // The values before `at` have moved down one place.
-    invariant every i, peak in rising {
-      identical(peak, (old rising)[if i < at { i + 1 } else { i }])
+    invariant every i, peak in peaks {
+      identical(peak, (old peaks)[if i < at { i + 1 } else { i }])
     }
 
-    rising[at] = rising[at + 1]
+    peaks[at] = peaks[at + 1]
     at += 1
   }
 
-  rising[at] = value
+  peaks[at] = value
 }

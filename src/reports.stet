@@ -29,7 +29,8 @@ pub spec fn is_unsettled(tiles: [Tile], x: Int, y: Int) -> Bool {
   any tile in tiles { tile.area().has(x, y) and tile.is_unsettled_at(x, y) }
 }
 
-spec fn is_by_unsettled(tiles: [Tile], x: Int, y: Int) -> Bool {
+// The pixel, or one of the eight around it, is unsettled.
+spec fn is_around_unsettled(tiles: [Tile], x: Int, y: Int) -> Bool {
   opaque
 
   any v in y - 1..y + 2 {
@@ -51,7 +52,7 @@ spec fn PixelReport.describes(self, at: Size, tile: Tile, has_unsettled_around: 
 
 pub spec fn TileReport.describes(self, tile: Tile, tiles: [Tile]) -> Bool {
   @area == tile.area() and @pixels.size == @area.pixel_count() and every at, pixel in @pixels {
-    pixel.describes(at, tile, is_by_unsettled(tiles, @area.x_of(at), @area.y_of(at)))
+    pixel.describes(at, tile, is_around_unsettled(tiles, @area.x_of(at), @area.y_of(at)))
   }
 }
 
@@ -86,7 +87,7 @@ pub fn report_on(index: Size, tiles: [Tile], grid: Grid) -> TileReport {
   })
 
   prove every at, pixel in pixels {
-    pixel.describes(at, tile, is_by_unsettled(tiles, area.x_of(at), area.y_of(at)))
+    pixel.describes(at, tile, is_around_unsettled(tiles, area.x_of(at), area.y_of(at)))
   } by {
     sees_all_around(unsettled, area, tiles, grid, area.x_of(at), area.y_of(at))
   }

@@ -3,7 +3,7 @@
 import ./canvas { Canvas, is_picture_of }
 import ./filters { Kernel, Reach }
 import ./grid { Area, Grid, numbers_each_pixel_once }
-import ./held { Held, is_beside }
+import ./held { Held, is_around_any }
 import ./noise { Estimate, Quality, Shortfall, are_settled, find_shortfall }
 import ./outliers { Evidence }
 import ./samples { Checked, Color }
@@ -37,9 +37,9 @@ pub type Tile {
   // **No contamination.** Its light and its noise only change when it accepts a sample.
   claim every method { @only_changed_by_accepting(old self) }
 
-pub fn Tile.new(area: Area, reach: Reach, is_by_pixel: Bool, quality: Quality) -> Tile {
+pub fn Tile.new(area: Area, reach: Reach, weigh_by_pixel: Bool, quality: Quality) -> Tile {
   pixels = List.filled(area.pixel_count(), Estimate.new())
-  Tile { quality, canvas: Canvas.new(area, reach, is_by_pixel), pixels }
+  Tile { quality, canvas: Canvas.new(area, reach, weigh_by_pixel), pixels }
 }
 
 pub spec fn are_laid_out(tiles: [Tile], grid: Grid) -> Bool {
@@ -226,18 +226,19 @@ pub fn Tile.reject_hopeless(edit self, open: [Area]) -> Size {
 
   claim @kept() + result == (old self).kept()
   claim every sample: Checked {
-    if is_beside(open, sample) {
+    if is_around_any(open, sample) {
       @copies_of(sample) == (old self).copies_of(sample)
     } else {
       @copies_of(sample) == sample.copies_in(@canvas.samples)
     }
   }
 
-  claim @holds_nothing_new(old self) and every sample in @held.samples { is_beside(open, sample) }
+  claim @holds_nothing_new(old self)
+    and every sample in @held.samples { is_around_any(open, sample) }
 
   before = @held.size
   @known_shortfall = none
-  @held.keep_beside(open)
+  @held.keep_around(open)
   before - @held.size
 }
 

@@ -138,14 +138,14 @@ fn Model.review(edit self) {
   }
 
   for index in 0..@entries.size {
-    if @entries[index].fate == :held and not @is_by_open_pixel(@entries[index].sample) {
+    if @entries[index].fate == :held and not @is_around_open_pixel(@entries[index].sample) {
       @entries[index].fate = :uncorroborated
     }
   }
 }
 
 // Whether a sample's pixel, or one of the eight around it, is in an open tile.
-fn Model.is_by_open_pixel(self, sample: Sample) -> Bool {
+fn Model.is_around_open_pixel(self, sample: Sample) -> Bool {
   @pixels().any(((x, y)) => {
     (x - whole(sample.x)).abs() <= 1
       and (y - whole(sample.y)).abs() <= 1

@@ -101,7 +101,7 @@ fn open_areas_around(area: Area, grid: Grid, tiles: [Tile]) -> List<Area> {
 
   claim every sample: Checked {
     if area.has(sample.x.pixel, sample.y.pixel) {
-      is_beside(result, sample) == can_get_witness(tiles, sample)
+      is_around_any(result, sample) == can_get_witness(tiles, sample)
     }
   }
 
@@ -123,7 +123,7 @@ fn Film.finish_tiles(edit self) -> List<Size> {
 
   var finished = List<Size>()
   for index in 0..@tiles.size {
-    invariant is_rising(finished) and every done in finished { done < index }
+    invariant is_strictly_rising(finished) and every done in finished { done < index }
     invariant every at in index..@tiles.size { identical(@tiles[at], (old @tiles)[at]) }
 
     // The list has just the tiles that this loop has finished.

@@ -86,14 +86,14 @@ spec fn lists_no_tile_twice(work: [Work]) -> Bool {
 // The list has just the tiles that are finished now and weren't before, each once and in order.
 spec fn lists_newly_finished(list: [Size], before: [Tile], after: [Tile]) -> Bool {
   before.size == after.size
-    and is_rising(list)
+    and is_strictly_rising(list)
     and (every index in list { index < after.size })
     and every index, tile in after {
       list.has(index) == (tile.is_finished() and not before[index].is_finished())
     }
 }
 
-spec fn is_rising(list: [Size]) -> Bool {
+spec fn is_strictly_rising(list: [Size]) -> Bool {
   every j in 0..list.size {
     every i in 0..j { list[i] < list[j] }
   }

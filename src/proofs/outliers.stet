@@ -3,23 +3,23 @@
 part of outliers
 
 // A pixel's nth highest peak is bright enough for a level just if n of the samples around it are.
-spec fn Outliers.sums_up(self, rising: [F32], seen: [Checked], x: Int, y: Int) -> Bool {
+spec fn Outliers.sums_up(self, peaks: [F32], seen: [Checked], x: Int, y: Int) -> Bool {
   opaque
 
-  claim if result { is_rising(rising) }
+  claim if result { are_ordered_peaks(peaks) }
 
-  is_rising(rising) and every level: F64 {
+  are_ordered_peaks(peaks) and every level: F64 {
     if level > @threshold {
-      every at, peak in rising {
+      every at, peak in peaks {
         @is_bright_enough(peak, level)
-          == (@count_bright_enough(seen, x, y, level) >= rising.size - at)
+          == (@count_bright_enough(seen, x, y, level) >= peaks.size - at)
       }
     }
   }
 }
 
-spec fn is_raised_if(is_wanted: Bool, before: [F32], sample: Checked, after: [F32]) -> Bool {
-  if is_wanted {
+spec fn is_raised_if(condition: Bool, before: [F32], sample: Checked, after: [F32]) -> Bool {
+  if condition {
     is_raised(before, sample.color.brightness(), after)
   } else {
     identical(after, before)

@@ -91,5 +91,5 @@ proof fn sees_all_around(
     }
   }
 
-  claim mask.has_any_around(x, y) == is_by_unsettled(tiles, x, y)
+  claim mask.has_any_around(x, y) == is_around_unsettled(tiles, x, y)
 }
