@@ -3,7 +3,7 @@
 import math { pi }
 
 import ./grid { Coordinate }
-import ./samples { Phase, phases, steps }
+import ./phases { Phase, middle_of, offset_of, phases, start_of, steps }
 
 // The shape of the weights, along each axis. None has a negative lobe, so a pixel is always an
 // average of its samples.
@@ -37,8 +37,26 @@ fn Filter.weight(self, distance: F64) -> F64 {
   }
 }
 
-// A filter's weights, worked out beforehand for each phase, and its share for each run of pixels.
-pub type Kernel { pub readonly reach: Reach, table: List<Weight>, shares: List<Weight> }
+// A sample always lights its own pixel, even from its edge when that's the whole radius away. So it
+// counts as at most this fraction of the radius from there, where every filter still has a weight.
+const farthest_from_own_pixel = 0.999999
+
+// The weight that a sample gives to the pixel that's this many after its own.
+fn weight_for(filter: Filter, radius: Radius, phase: Phase, pixel: Int) -> Weight {
+  distance = (F64(pixel) + 0.5 - offset_of(phase)).abs() / radius
+  weight = filter.weight(if pixel == 0 { min(distance, farthest_from_own_pixel) } else { distance })
+  Weight.of(weight) else panic("a filter's weights are from 0 to 1")
+}
+
+// A filter's weights and shares, worked out beforehand. They're for the span of pixels from `reach`
+// before a sample's own to `reach` after it.
+pub type Kernel {
+  pub readonly reach: Reach,
+  // There's a row for each phase, and a column for each pixel of the span.
+  table: List<Weight>,
+  // There's a row for each first pixel of a run, and a column for each last one.
+  shares: List<Weight>,
+}
   claim @table.size == phases * (2 * @reach + 1)
   claim @shares.size == (2 * @reach + 1) * (2 * @reach + 1)
 
@@ -49,35 +67,42 @@ pub fn Kernel.new(filter: Filter, radius: Radius) -> Kernel {
   reach = (radius - 0.5).ceil().to_int(0, 16) else panic("a radius is from 0.5 to 16")
   span = 2 * reach + 1
   table = List.filled_by(phases * span, at => {
-    (sample, pixel) = (F64(at / span) / F64(phases), at % span - reach)
-    distance = (F64(pixel) + 0.5 - sample).abs() / radius
-
-    // A sample always lights its own pixel, even from its edge when that's the whole radius away.
-    weight = filter.weight(if pixel == 0 { min(distance, 0.999999) } else { distance })
-    Weight.of(weight) else panic("a filter's weights are from 0 to 1")
+    weight_for(filter, radius, phase: at / span, pixel: at % span - reach)
   })
 
-  Kernel { reach, table, shares: shares_of_runs(table, radius, reach) }
+  Kernel { reach, table, shares: shares_of_runs(totals_of_pixels(table, radius, reach)) }
 }
 
-// Adds up the weights of each run of pixels, at the middle of each step. There's a row for each
-// first pixel, and a column for each last one.
-fn shares_of_runs(table: [Weight], radius: Radius, reach: Reach) -> List<Weight> {
+// The area under the filter in each pixel of the span, measured as one strip for each step. A strip
+// is 1 wide, and as high as the weight at the step's middle.
+fn totals_of_pixels(table: [Weight], radius: Radius, reach: Reach) -> List<F64> {
   require table.size == phases * (2 * reach + 1)
+
+  claim result.size == 2 * reach + 1
 
   span = 2 * reach + 1
   var totals = List.filled(span, 0.0)
-  for at, weight in table {
-    if at / span % 2 == 1 { totals[at % span] += weight }
+  for step in 0..steps {
+    for pixel in 0..span { totals[pixel] += table[middle_of(step) * span + pixel] }
   }
 
-  // The filter may end less than half a step into its outermost pixels. They still need a share,
-  // since a sample on the edge of one is in reach.
+  // A filter that ends within half a step of its outermost pixels' inner edges has no weight at any
+  // of their middles. But a sample on such an edge is in reach, and with a share of 0 its light
+  // wouldn't cross to another tile. So each of the two gets one narrow strip, which is as wide as
+  // the filter goes into the pixel, and as high as that sample's weight.
   if totals[0] == 0.0 {
-    totals[0] = table[0] * (radius - (F64(reach) - 0.5)) * F64(steps)
+    weight_at_edge = table[start_of(0) * span]
+    overlap_in_pixels = radius - (F64(reach) - 0.5)
+    totals[0] = weight_at_edge * overlap_in_pixels * F64(steps)
     totals[span - 1] = totals[0]
   }
 
+  totals
+}
+
+// Adds up the totals of each run of pixels, as a fraction of the most that the whole span can have.
+fn shares_of_runs(totals: [F64]) -> List<Weight> {
+  span = totals.size
   List.filled_by(span * span, at => {
     (first, last) = (at / span, at % span)
     total = if first <= last { totals[first..last + 1].sum() } else { 0.0 }

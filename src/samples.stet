@@ -1,6 +1,7 @@
 // The samples that a renderer pushes, and the check that each has to pass before it's used.
 
 import ./grid { Coordinate, Side, max_side }
+import ./phases { Phase, phase_of }
 
 // Linear light.
 pub data Color { red: F32, green: F32, blue: F32 }
@@ -35,15 +36,6 @@ pub spec fn Sample.is_valid(self) -> Bool {
 pub spec fn Sample.is_inside(self, width: Side, height: Side) -> Bool {
   0.0 <= @x < F64(width) and 0.0 <= @y < F64(height)
 }
-
-// A pixel is divided into this many steps along each axis.
-pub const steps = 256
-
-// A position within a pixel, in half steps. One where a step begins has an even phase, and is
-// exact. Any other is rounded to the middle of its step, and has an odd one.
-pub const phases = 2 * steps
-
-pub type Phase = Int where 0 <= it < phases
 
 // A position along one axis.
 pub data Place { pixel: Coordinate, phase: Phase }
@@ -95,7 +87,5 @@ inline fn place_of(position: F64) -> Place {
   claim if 0.0 <= position <= F64(max_side) { result.is_in_pixel_of(position) }
 
   pixel = position.to_int() else panic("the position is inside the picture")
-  scaled = position * F64(steps)
-  step = scaled.to_int() else panic("the position is inside the picture")
-  Place { pixel, phase: 2 * step.floor_mod(steps) + Int(F64(step) < scaled) }
+  Place { pixel, phase: phase_of(position) }
 }

@@ -1,3 +1,5 @@
+import ./phases { steps }
+
 const white = Color { red: 1.0, green: 1.0, blue: 1.0 }
 
 fn verdict(x: F64, y: F64, color: Color = white) -> Verdict { Sample { x, y, color }.check(4, 2) }
