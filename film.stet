@@ -213,7 +213,7 @@ export fn Film.add(edit self, batch: [Sample]) -> Int {
     invariant identical(@evidence.seen, (old @evidence).seen + (old self).admitted(batch[..at]))
     invariant @rejected.total() - rejected_before == at - (old self).admitted(batch[..at]).size
 
-    if @weigh_by_pixel and batch.get(at + 4) is some(later) { @prefetch(later) }
+    if @weigh_by_pixel and batch.get(at + prefetch_distance) is some(later) { @prefetch(later) }
     @receive(sample)
   }
 

@@ -100,7 +100,7 @@ pub spec fn Canvas.samples_in(self, index: Int) -> Int {
   @samples.count(sample => sample.x.pixel == x and sample.y.pixel == y)
 }
 
-// Starts to load the sums that a sample in this pixel would light, if the pixel has its own patch.
+// Starts to load the sums that a sample in this pixel would light. It changes nothing.
 pub inline fn Canvas.prefetch(self, x: Coordinate, y: Coordinate) {
   require @area.has(x, y)
 

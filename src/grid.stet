@@ -96,13 +96,6 @@ pub proof fn tiles_are_apart(grid: Grid, tile: Size, x: Coordinate, y: Coordinat
   claim tile == grid.tile_at(x, y)
 }
 
-// Whether two tiles are the same, or meet at an edge or a corner.
-pub spec fn Grid.touches(self, tile: Int, other: Int) -> Bool {
-  opaque
-
-  0 <= tile < @tile_count() and 0 <= other < @tile_count() and @area(tile).is_near(@area(other), 1)
-}
-
 // The tiles that have a pixel in `area`, or within `margin` pixels of it.
 pub fn Grid.tiles_near(self, area: Area, margin: Coordinate) -> List<Size> {
   claim every tile in result { tile < @tile_count() }

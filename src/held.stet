@@ -27,8 +27,7 @@ pub inline fn Held.at(self, x: Int, y: Int) -> [Checked] {
 
 // Whether one of an area's pixels, which are numbered row by row, holds a sample.
 pub inline fn Held.has_any_in(self, area: Area, index: Size) -> Bool {
-  @size > 0
-    and not @at(area.left + index % area.width(), area.top + index / area.width()).is_empty()
+  @size > 0 and not @at(area.x_of(index), area.y_of(index)).is_empty()
 }
 
 pub fn Held.push(edit self, sample: Checked) {

@@ -115,7 +115,7 @@ class Film {
   // Returns how many of the samples were rejected.
   int64_t add(const Sample *samples, size_t count) {
     Lock lock(mutex_);
-    return edit<int64_t>(film_try_Film_add, film_SampleSlice{samples, count});
+    return edit_for_result<int64_t>(film_try_Film_add, film_SampleSlice{samples, count});
   }
 
   int64_t add(const std::vector<Sample> &batch) { return add(batch.data(), batch.size()); }
@@ -123,12 +123,12 @@ class Film {
   // From now on, a pixel is settled once it has min_samples. The next review does the rest.
   void declare_time_up() {
     Lock lock(mutex_);
-    change(film_try_Film_declare_time_up);
+    edit(film_try_Film_declare_time_up);
   }
 
   Review review() {
     Lock lock(mutex_);
-    auto found = edit<film_Review>(film_try_Film_review);
+    auto found = edit_for_result<film_Review>(film_try_Film_review);
     auto drop = [this](film_Review *review) { film_try_drop_Review(&heap_, review); };
     std::unique_ptr<film_Review, decltype(drop)> owner(&found, drop);
 
@@ -180,21 +180,22 @@ class Film {
     return result;
   }
 
-  // The caller holds the lock, since a list in the result belongs to the film's heap.
-  template <class Result, class Call, class... Arguments>
-  Result edit(Call call, Arguments... arguments) {
-    Result result;
-    change(call, arguments..., &result);
-    return result;
-  }
-
-  // The same, for a call with no result.
+  // Makes a call that changes the film, which is lost if that stops. The caller holds the lock.
   template <class Call, class... Arguments>
-  void change(Call call, Arguments... arguments) {
+  void edit(Call call, Arguments... arguments) {
     check_not_lost();
     film_TryStatus status = call(&heap_, &film_, arguments...);
     is_lost_ = status != film_RETURNED;
     detail::check(status);
+  }
+
+  // The same, for a call with a result. A list in that belongs to the film's heap, so the caller
+  // has to keep the lock until it has freed the list.
+  template <class Result, class Call, class... Arguments>
+  Result edit_for_result(Call call, Arguments... arguments) {
+    Result result;
+    edit(call, arguments..., &result);
+    return result;
   }
 
   mutable std::mutex mutex_;

@@ -2,7 +2,12 @@
 
 part of film
 
-// A patch for each pixel outgrows the cache, and scattered samples would wait for theirs in turn.
+// How many samples ahead `add` prefetches. Taking that many lasts about as long as a load from
+// memory. The number isn't delicate, since any from 2 to 16 measured about the same.
+const prefetch_distance = 4
+
+// This is for a film that weighs by pixel. Its patches outgrow the cache, and scattered samples
+// would each wait for their own in turn.
 inline fn Film.prefetch(self, sample: Sample) {
   :usable(good) = sample.check(@grid.width, @grid.height) else return
   (x, y) = (good.x.pixel, good.y.pixel)
