@@ -70,15 +70,14 @@ pub fn Kernel.new(filter: Filter, radius: Radius) -> Kernel {
     weight_for(filter, radius, phase: at / span, pixel: at % span - reach)
   })
 
-  Kernel { reach, table, shares: shares_of_runs(totals_of_pixels(table, radius, reach)) }
+  totals = totals_of_pixels(table, radius, reach)
+  Kernel { reach, table, shares: shares_of_runs(totals, reach) }
 }
 
 // The area under the filter in each pixel of the span, measured as one strip for each step. A strip
 // is 1 wide, and as high as the weight at the step's middle.
 fn totals_of_pixels(table: [Weight], radius: Radius, reach: Reach) -> List<F64> {
   require table.size == phases * (2 * reach + 1)
-
-  claim result.size == 2 * reach + 1
 
   span = 2 * reach + 1
   var totals = List.filled(span, 0.0)
@@ -101,8 +100,10 @@ fn totals_of_pixels(table: [Weight], radius: Radius, reach: Reach) -> List<F64> 
 }
 
 // Adds up the totals of each run of pixels, as a fraction of the most that the whole span can have.
-fn shares_of_runs(totals: [F64]) -> List<Weight> {
-  span = totals.size
+fn shares_of_runs(totals: [F64], reach: Reach) -> List<Weight> {
+  require totals.size == 2 * reach + 1
+
+  span = 2 * reach + 1
   List.filled_by(span * span, at => {
     (first, last) = (at / span, at % span)
     total = if first <= last { totals[first..last + 1].sum() } else { 0.0 }
