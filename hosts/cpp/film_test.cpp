@@ -60,29 +60,6 @@ void a_deadline_finishes_a_noisy_tile() {
   EXPECT(film.tally().held == 0 && film.tally().rejected.uncorroborated == 1);
 }
 
-bool is_refused(void (*change)(film::Settings &)) {
-  film::Settings settings = film::default_settings(8, 8);
-  change(settings);
-  return throws<std::invalid_argument>([&] { film::Film film(settings); });
-}
-
-void bad_settings_are_refused() {
-  EXPECT(throws<std::invalid_argument>([] { film::default_settings(0, 8); }));
-  EXPECT(!is_refused([](auto &) {}));
-  EXPECT(is_refused([](auto &settings) { settings.height = -1; }));
-  EXPECT(is_refused([](auto &settings) { settings.filter = 9; }));
-  EXPECT(is_refused([](auto &settings) { settings.filter_radius = 0.25; }));
-  EXPECT(is_refused([](auto &settings) { settings.filter_radius = NAN; }));
-  EXPECT(is_refused([](auto &settings) { settings.tile_size = 0; }));
-  EXPECT(is_refused([](auto &settings) { settings.quality.min_samples = 0; }));
-  EXPECT(is_refused([](auto &settings) { settings.quality.max_samples = 15; }));
-  EXPECT(is_refused([](auto &settings) { settings.quality.noise_target = NAN; }));
-  EXPECT(is_refused([](auto &settings) { settings.quality.dark_level = 0; }));
-  EXPECT(is_refused([](auto &settings) { settings.outliers.threshold = NAN; }));
-  EXPECT(is_refused([](auto &settings) { settings.outliers.ratio = INFINITY; }));
-  EXPECT(is_refused([](auto &settings) { settings.outliers.witnesses = 0; }));
-}
-
 void a_film_that_is_too_large_throws() {
   EXPECT(throws<std::bad_alloc>([] { film::Film film(film::default_settings(999, 999), 1 << 20); }));
 }
@@ -183,7 +160,6 @@ int main() {
   bad_samples_are_counted_and_left_out();
   a_report_gives_each_pixel();
   a_deadline_finishes_a_noisy_tile();
-  bad_settings_are_refused();
   a_film_that_is_too_large_throws();
   running_out_of_memory_loses_just_the_film();
   for (bool weigh_by_pixel : {false, true}) {

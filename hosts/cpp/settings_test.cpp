@@ -21,7 +21,8 @@ std::optional<std::string> refusal_of(Action action) {
   return std::nullopt;
 }
 
-std::optional<std::string> refusal_after(void (*change)(film::Settings &)) {
+template <class Change>
+std::optional<std::string> refusal_after(Change change) {
   film::Settings settings = film::default_settings(8, 8);
   change(settings);
   return refusal_of([&] { film::Film film(settings); });
@@ -29,31 +30,43 @@ std::optional<std::string> refusal_after(void (*change)(film::Settings &)) {
 
 void a_refusal_names_the_setting_and_what_it_may_be() {
   EXPECT(refusal_after([](auto &s) { s.width = 0; }) == "width must be from 1 to 1048576");
-  EXPECT(refusal_after([](auto &s) { s.height = 1'048'577; }) ==
-         "height must be from 1 to 1048576");
+  for (int height : {-1, 1'048'577}) {
+    EXPECT(refusal_after([&](auto &s) { s.height = height; }) ==
+           "height must be from 1 to 1048576");
+  }
   EXPECT(refusal_after([](auto &s) { s.tile_size = 0; }) == "tile_size must be from 1 to 1048576");
-  EXPECT(refusal_after([](auto &s) { s.filter = 4; }) ==
-         "filter must be box, tent, gaussian or blackman_harris");
-  EXPECT(refusal_after([](auto &s) { s.filter_radius = 0.4; }) ==
-         "filter_radius must be from 0.5 to 16");
-  EXPECT(refusal_after([](auto &s) { s.filter_radius = NAN; }) ==
-         "filter_radius must be from 0.5 to 16");
+  for (int filter : {4, 9}) {
+    EXPECT(refusal_after([&](auto &s) { s.filter = filter; }) ==
+           "filter must be box, tent, gaussian or blackman_harris");
+  }
+  for (double radius : {0.25, 0.4, double(NAN)}) {
+    EXPECT(refusal_after([&](auto &s) { s.filter_radius = radius; }) ==
+           "filter_radius must be from 0.5 to 16");
+  }
   EXPECT(refusal_after([](auto &s) { s.quality.min_samples = 0; }) ==
          "quality.min_samples must be at least 1");
-  EXPECT(refusal_after([](auto &s) { s.quality.max_samples = 8; }) ==
-         "quality.max_samples must be at least quality.min_samples");
-  EXPECT(refusal_after([](auto &s) { s.quality.max_samples = 0; }) ==
-         "quality.max_samples must be at least quality.min_samples");
-  EXPECT(refusal_after([](auto &s) { s.quality.noise_target = -1; }) ==
-         "quality.noise_target must be 0 or more");
+  for (int count : {0, 8, 15}) {
+    EXPECT(refusal_after([&](auto &s) { s.quality.max_samples = count; }) ==
+           "quality.max_samples must be at least quality.min_samples");
+  }
+  for (double target : {-1.0f, NAN}) {
+    EXPECT(refusal_after([&](auto &s) { s.quality.noise_target = target; }) ==
+           "quality.noise_target must be 0 or more");
+  }
   EXPECT(refusal_after([](auto &s) { s.quality.dark_level = 0; }) ==
          "quality.dark_level must be finite and above 0");
-  EXPECT(refusal_after([](auto &s) { s.outliers.threshold = -1; }) ==
-         "outliers.threshold must be 0 or more");
-  EXPECT(refusal_after([](auto &s) { s.outliers.ratio = 0.5; }) ==
-         "outliers.ratio must be finite and at least 1");
-  EXPECT(refusal_after([](auto &s) { s.outliers.witnesses = 256; }) ==
-         "outliers.witnesses must be from 1 to 255");
+  for (double threshold : {-1.0f, NAN}) {
+    EXPECT(refusal_after([&](auto &s) { s.outliers.threshold = threshold; }) ==
+           "outliers.threshold must be 0 or more");
+  }
+  for (double ratio : {0.5f, INFINITY}) {
+    EXPECT(refusal_after([&](auto &s) { s.outliers.ratio = ratio; }) ==
+           "outliers.ratio must be finite and at least 1");
+  }
+  for (int count : {0, 256}) {
+    EXPECT(refusal_after([&](auto &s) { s.outliers.witnesses = count; }) ==
+           "outliers.witnesses must be from 1 to 255");
+  }
 }
 
 void the_defaults_for_a_bad_size_name_the_side() {
@@ -61,7 +74,8 @@ void the_defaults_for_a_bad_size_name_the_side() {
   EXPECT(refusal_of([] { film::default_settings(0, 8); }) == "width must be from 1 to 1048576");
 }
 
-void settings_at_their_limits_are_taken() {
+void the_defaults_and_settings_at_their_limits_are_taken() {
+  EXPECT(!refusal_after([](auto &) {}));
   EXPECT(!refusal_after([](auto &settings) {
     settings.filter_radius = 16;
     settings.quality.noise_target = 0;
@@ -170,6 +184,6 @@ void just_what_plain_c_refuses_is_refused_with_the_name_of_a_bad_setting() {
 int main() {
   a_refusal_names_the_setting_and_what_it_may_be();
   the_defaults_for_a_bad_size_name_the_side();
-  settings_at_their_limits_are_taken();
+  the_defaults_and_settings_at_their_limits_are_taken();
   just_what_plain_c_refuses_is_refused_with_the_name_of_a_bad_setting();
 }
