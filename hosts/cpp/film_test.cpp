@@ -9,6 +9,7 @@
 #include <thread>
 
 #include "expect.hpp"
+#include "fraction.hpp"
 
 namespace {
 
@@ -82,12 +83,11 @@ void running_out_of_memory_loses_just_the_film() {
 // One sample for each pixel, with more noise toward the right, and a few NaNs and bright ones.
 std::vector<film::Sample> rough_pass(film::Area area, std::mt19937 &random) {
   std::vector<film::Sample> batch;
-  auto unit = [&] { return random() / 4294967296.0; };
   for (int64_t y = area.top; y < area.bottom; y++) {
     for (int64_t x = area.left; x < area.right; x++) {
-      double luck = unit();
-      float level = luck < 0.01 ? NAN : luck < 0.012 ? 5000 : 0.5 + unit() * x / 100;
-      batch.push_back({x + unit(), y + unit(), {level, level, level}});
+      double luck = fraction(random);
+      float level = luck < 0.01 ? NAN : luck < 0.012 ? 5000 : 0.5 + fraction(random) * x / 100;
+      batch.push_back({x + fraction(random), y + fraction(random), {level, level, level}});
     }
   }
   return batch;

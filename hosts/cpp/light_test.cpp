@@ -6,6 +6,7 @@
 
 #include "expect.hpp"
 #include "film.hpp"
+#include "fraction.hpp"
 
 namespace {
 
@@ -13,13 +14,12 @@ namespace {
 using Scene = std::function<double(double x, double y, double luck)>;
 
 std::vector<film::Sample> trace(Scene scene, film::Area area, int per_pixel, std::mt19937 &random) {
-  auto unit = [&] { return random() / 4294967296.0; };
   std::vector<film::Sample> batch;
   for (int64_t row = area.top; row < area.bottom; row++) {
     for (int64_t column = area.left; column < area.right; column++) {
       for (int i = 0; i < per_pixel; i++) {
-        double x = column + unit(), y = row + unit();
-        float level = scene(x, y, unit());
+        double x = column + fraction(random), y = row + fraction(random);
+        float level = scene(x, y, fraction(random));
         batch.push_back({x, y, {level, level, level}});
       }
     }
@@ -27,21 +27,21 @@ std::vector<film::Sample> trace(Scene scene, film::Area area, int per_pixel, std
   return batch;
 }
 
-double mean_of(const film::Film &film) {
-  std::vector<film::Color> picture = film.preview();
-  double total = 0;
-  for (film::Color color : picture) total += color.red;
-  return total / picture.size();
-}
+enum class Tracing { whole_tiles, wanted_pixels };
 
-// Renders 128 by 128 pixels with the defaults, 16 samples a pixel each pass.
-double mean_of_render(Scene scene) {
-  film::Film film(film::default_settings(128, 128));
-  std::mt19937 random;
-  for (auto work = film.review().work; !work.empty(); work = film.review().work) {
-    for (const film::Work &item : work) EXPECT(film.add(trace(scene, item.area, 16, random)) == 0);
+// The parts of a listed tile that a pass traces.
+std::vector<film::Area> areas_to_trace(const film::Film &film, film::Work work, Tracing tracing) {
+  if (tracing == Tracing::whole_tiles) return {work.area};
+
+  std::vector<film::Area> wanted;
+  auto [area, pixels] = film.report(work.tile).value();
+  auto pixel = pixels.begin();
+  for (int64_t y = area.top; y < area.bottom; y++) {
+    for (int64_t x = area.left; x < area.right; x++, pixel++) {
+      if (pixel->is_wanted) wanted.push_back({x, y, x + 1, y + 1});
+    }
   }
-  return mean_of(film);
+  return wanted;
 }
 
 struct Render {
@@ -49,58 +49,49 @@ struct Render {
   int64_t samples;
 };
 
-// The same, but it weighs by pixel, and traces only the pixels that are wanted.
-Render render_wanted(Scene scene) {
+// Renders 128 by 128 pixels, with 16 samples a pixel each pass. The settings are the defaults, but
+// it weighs by pixel if it follows the report.
+Render render(Scene scene, Tracing tracing) {
   film::Settings settings = film::default_settings(128, 128);
-  settings.weigh_by_pixel = true;
+  settings.weigh_by_pixel = tracing == Tracing::wanted_pixels;
   film::Film film(settings);
   std::mt19937 random;
   for (auto work = film.review().work; !work.empty(); work = film.review().work) {
     for (const film::Work &item : work) {
-      auto [area, pixels] = film.report(item.tile).value();
-      auto pixel = pixels.begin();
-      for (int64_t y = area.top; y < area.bottom; y++) {
-        for (int64_t x = area.left; x < area.right; x++, pixel++) {
-          if (!pixel->is_wanted) continue;
-          EXPECT(film.add(trace(scene, {x, y, x + 1, y + 1}, 16, random)) == 0);
-        }
+      for (film::Area area : areas_to_trace(film, item, tracing)) {
+        EXPECT(film.add(trace(scene, area, 16, random)) == 0);
       }
     }
   }
-  return {mean_of(film), film.tally().received};
+
+  double total = 0;
+  for (film::Color color : film.preview()) total += color.red;
+  return {total / (128 * 128), film.tally().received};
 }
 
-// Each tile has a star that's a quarter of a pixel wide, which its first pass may miss.
-void each_star_that_is_hit_keeps_its_light() {
+// Each tile has a square star, whose center is this far from the tile's top left corner on both
+// axes. The first pass may miss a star, so only those that are hit have to show.
+void each_star_that_is_hit_keeps_its_light(Tracing tracing, double width, double center) {
   std::set<std::pair<int, int>> hit;
-  double mean = mean_of_render([&](double x, double y, double) {
-    auto is_on_star = [](double along) { return std::abs(std::fmod(along, 32) - 16.5) < 0.125; };
-    if (!is_on_star(x) || !is_on_star(y)) return 0.0;
-    hit.emplace(int(x), int(y));
-    return 100.0;
-  });
-  double stars_shown = mean * 128 * 128 / (100.0 / 16);
-  EXPECT(std::abs(stars_shown / hit.size() - 1) < 0.15);
-}
-
-// Each tile has a star that's 0.4 of a pixel wide, this far from its top left corner on both axes.
-void stars_take_few_samples_and_keep_their_light(double center) {
-  std::set<std::pair<int, int>> hit;
-  Render render = render_wanted([&](double x, double y, double) {
-    auto is_on_star = [&](double along) { return std::abs(std::fmod(along, 32) - center) < 0.2; };
+  auto is_on_star = [&](double at) { return std::abs(std::fmod(at, 32) - center) < width / 2; };
+  Scene stars = [&](double x, double y, double) {
     if (!is_on_star(x) || !is_on_star(y)) return 0.0;
     hit.emplace(int(x / 32), int(y / 32));
     return 100.0;
-  });
-  double stars_shown = render.mean * 128 * 128 / (100 * 0.4 * 0.4);
-  EXPECT(render.samples < 600'000);
+  };
+
+  auto [mean, samples] = render(stars, tracing);
+  double stars_shown = mean * 128 * 128 / (100 * width * width);
   EXPECT(std::abs(stars_shown / hit.size() - 1) < 0.15);
+
+  // Following the report takes few samples, since it only traces around each star.
+  if (tracing == Tracing::wanted_pixels) EXPECT(samples < 600'000);
 }
 
 void a_caustic_keeps_its_light() {
   Scene caustic = [](double, double, double luck) { return luck < 0.001 ? 300.2 : 0.2; };
-  EXPECT(std::abs(mean_of_render(caustic) - 0.5) < 0.02);
-  EXPECT(std::abs(render_wanted(caustic).mean - 0.5) < 0.05 * 0.5);
+  EXPECT(std::abs(render(caustic, Tracing::whole_tiles).mean - 0.5) < 0.02);
+  EXPECT(std::abs(render(caustic, Tracing::wanted_pixels).mean - 0.5) < 0.05 * 0.5);
 }
 
 // Pushes all of each tile's samples at once, and gives the mean of the tiles' last columns.
@@ -130,9 +121,9 @@ void a_review_after_each_tile_leaves_no_dark_grid() {
 }  // namespace
 
 int main() {
-  each_star_that_is_hit_keeps_its_light();
-  stars_take_few_samples_and_keep_their_light(16.5);  // Within one pixel.
-  stars_take_few_samples_and_keep_their_light(16);    // Across four.
+  each_star_that_is_hit_keeps_its_light(Tracing::whole_tiles, 0.25, 16.5);
+  each_star_that_is_hit_keeps_its_light(Tracing::wanted_pixels, 0.4, 16.5);  // Within one pixel.
+  each_star_that_is_hit_keeps_its_light(Tracing::wanted_pixels, 0.4, 16);    // Across four.
   a_caustic_keeps_its_light();
   a_review_after_each_tile_leaves_no_dark_grid();
 }

@@ -6,6 +6,7 @@
 
 #include "expect.hpp"
 #include "film.hpp"
+#include "fraction.hpp"
 
 namespace {
 
@@ -21,11 +22,11 @@ float bright_all_over(double luck) { return 500 * luck; }
 
 std::vector<film::Sample> trace(Scene scene) {
   std::mt19937 random;
-  auto unit = [&] { return (random() + 0.5) / 4294967296.0; };
   std::vector<film::Sample> samples;
   for (int pixel = 0; pixel < side * side; pixel++) {
     for (int i = 0; i < per_pixel; i++) {
-      samples.push_back({pixel % side + unit(), pixel / side + unit(), {scene(unit()), 0, 0}});
+      double x = pixel % side + fraction(random), y = pixel / side + fraction(random);
+      samples.push_back({x, y, {scene(fraction(random)), 0, 0}});
     }
   }
   return samples;
