@@ -6,8 +6,9 @@ out=dist/hosts
 stet build --lib c film.stet -o $out
 for part in film_rt film_try; do cc -O2 -c $out/$part.c -o $out/$part.o; done
 
+# Builds a source file into a program of the same name. Any other arguments go to the compiler.
 build() {
-  c++ -std=c++17 -O2 -Wall -Wextra -Werror -I$out -Ihosts/cpp $1 \
+  c++ -std=c++17 -O2 -Wall -Wextra -Werror -I$out -Ihosts/cpp "$@" \
     $out/film_rt.o $out/film_try.o $out/libfilm.a -pthread -o $out/$(basename $1 .cpp)
 }
 
@@ -36,39 +37,35 @@ build $out/example.cpp
 $out/example > $out/example.txt
 printf 'tile %d is final, with %d pixels\n' 0 1024 1 1024 2 512 3 512 | diff - $out/example.txt
 
-# Runs the example or the demo with some C++ before each path, which may return the color for
-# the position x, y. If one never stopped, timeout would exit with 124.
-run_with() {
-  line=$(printf %s "$2" | tr -d '\n')
-  case $1 in
-    example) sed "/^film::Color trace/s/{/{ $line /" $out/example.cpp ;;
-    demo) sed "/Vec light = /s/= \(.*\)/= [\&]() -> scene::Vec { $line return \1 }();/" hosts/cpp/demo.cpp ;;
-  esac > $out/changed_$1.cpp
-  build $out/changed_$1.cpp
-  status=0
-  timeout 60 $out/changed_$1 $out/changed.ppm > $out/$1.txt 2> $out/$1.errors || status=$?
-}
-
+# Checks when a renderer gives up on a pixel. It takes the renderer's source, and the max_samples
+# that's set there.
 check_giving_up() {
-  # It gives up if one pixel only gets NaNs.
-  run_with $1 'if (int(x) == 37 and int(y) == 5) { return {__builtin_nanf(""), 0, 0}; }'
-  [ $status -eq 1 ]
-  echo 'gave up on pixel (37, 5)' | diff - $out/$1.errors
+  source=$1 max_samples=$2
+  rigged=$out/rigged_$(basename $source .cpp)
 
-  # It doesn't if work creeps along a row, for some 7 times the passes that one pixel can need. Each
-  # pixel there finds a firefly halfway to max_samples, and only then is the next one wanted.
-  run_with $1 "static int paths[16];
-    if (x < 16 and int(y) == 5 and ++paths[int(x)] == (x < 1 ? 1 : $2 >> 1)) {
-      if (x >= 15) { std::fputs(\"reached the end\", stderr); }
-      return {100, 0, 0};
-    }"
+  # Each sample goes through RIG as it joins a batch.
+  sed 's/batch\.push_back(.*);/& RIG(batch.back());/' $source > $rigged.cpp
+
+  run_rigged nan_pixel
+  [ $status -eq 1 ]
+  echo 'gave up on pixel (37, 5)' | diff - $rigged.errors
+
+  run_rigged creeping_work
   [ $status -eq 0 ]
-  [ "$(cat $out/$1.errors)" = 'reached the end' ]
+  [ "$(cat $rigged.errors)" = 'reached the end' ]
 }
 
-check_giving_up example 1024 &
+# Runs that renderer with a function from rigs.hpp as its RIG, and sets `status` to its exit code.
+# If it never stopped, that would be timeout's 124.
+run_rigged() {
+  build $rigged.cpp -include rigs.hpp -DRIG=rigs::$1 -DMAX_SAMPLES=$max_samples
+  status=0
+  timeout 60 $rigged $rigged.ppm > $rigged.txt 2> $rigged.errors || status=$?
+}
+
+check_giving_up $out/example.cpp 1024 &
 example_checks=$!
-check_giving_up demo 256
+check_giving_up hosts/cpp/demo.cpp 256
 wait $example_checks
 
 # A 4K frame, and then one so bright that every sample needs witnesses.
