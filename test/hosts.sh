@@ -31,11 +31,14 @@ build hosts/cpp/demo.cpp
 $out/demo $out/demo.ppm
 [ "$(tr -d '\000' < $out/demo.ppm | wc -c)" -eq $((15 + 3 * 480 * 270)) ]
 
-# README.md's example, as it's written there.
-sed -n '/^```cpp$/,/^```$/p' README.md | grep -v '^```' > $out/example.cpp
+# Prints README.md's one block of code in a language.
+readme_block() { sed -n '/^```'$1'$/,/^```$/p' README.md | grep -v '^```'; }
+
+# README.md's example prints what's shown there.
+readme_block cpp > $out/example.cpp
 build $out/example.cpp
 $out/example > $out/example.txt
-printf 'tile %d is final, with %d pixels\n' 0 1024 1 1024 2 512 3 512 | diff - $out/example.txt
+readme_block text | diff - $out/example.txt
 
 # Checks when a renderer gives up on a pixel. It takes the renderer's source, and the max_samples
 # that's set there.
