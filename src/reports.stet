@@ -157,10 +157,7 @@ fn find_unsettled(area: Area, tiles: [Tile], grid: Grid) -> Mask {
       mask.has(x, y) == (area.has(x, y) and is_unsettled(tiles, x, y))
     }
   } by {
-    if area.has(x, y) {
-      prove area.x_of(area.index_of(x, y)) == x and area.y_of(area.index_of(x, y)) == y
-      unsettled_in_own_tile(tiles, grid, x, y)
-    }
+    if area.has(x, y) { unsettled_in_own_tile(tiles, grid, x, y) }
   }
 
   mask

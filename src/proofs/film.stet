@@ -145,7 +145,7 @@ proof fn closing_loses_only_the_hopeless(film: Film, closed: [Tile], after: [Til
     can_get_witness(after, sample) == can_get_witness(closed, sample)
   }
 
-  prove every tile in after { is_hopeful(tile, closed) } by { cases area.is_near(tile.area(), 1) }
+  prove every tile in after { is_hopeful(tile, closed) }
 }
 
 proof fn holds_nothing_once_all_are_closed(film: Film) {
