@@ -1,8 +1,8 @@
 // Gathers a renderer's light samples into finished tiles.
 //
 // This file has the calls, and the claims that say what they promise. src/film/terms.stet defines
-// the terms in those claims, and the rest of src/film/ does the work. Whatever only a proof needs
-// is in src/proofs/film.stet.
+// the terms in those claims, and the rest of src/film/ does the work. Lemmas, and any other terms,
+// are in src/proofs/film.stet.
 
 // A panic would cost the caller its whole render, so each index and sum has to be proved.
 must only panic explicitly
